@@ -1,0 +1,18 @@
+// The units that the controller decides in. They're whole numbers, so that its rules are exact.
+
+pub type Kilohms = Int where 0 <= it <= max_resistance
+pub type Femtofarads = Int
+pub type Picoamps = Int
+pub type Microvolts = Int
+
+// Relative to the atmosphere, so suction is negative.
+pub type Millibars = Int
+
+// Down from the tissue's surface, so the bath above it is negative.
+pub type Micrometers = Int
+
+pub const megohm = 1000
+pub const gigohm = 1000 * megohm
+
+// Above this, a test pulse's current is lost in the amplifier's noise.
+pub const max_resistance = 50 * gigohm
