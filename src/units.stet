@@ -1,8 +1,8 @@
 // The units that the controller decides in. They're whole numbers, so that its rules are exact.
 
 pub type Kilohms = Int where 0 <= it <= max_resistance
-pub type Femtofarads = Int
-pub type Picoamps = Int
+pub type Femtofarads = Int where -max_capacitance <= it <= max_capacitance
+pub type Picoamps = Int where -max_current <= it <= max_current
 pub type Microvolts = Int
 
 // Relative to the atmosphere, so suction is negative.
@@ -16,3 +16,9 @@ pub const gigohm = 1000 * megohm
 
 // Above this, a test pulse's current is lost in the amplifier's noise.
 pub const max_resistance = 50 * gigohm
+
+// The most that the amplifier's wide range can record.
+pub const max_current = 20_000
+
+// Ten nanofarads, which is a hundred large neurons.
+pub const max_capacitance = 10_000_000
