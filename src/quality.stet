@@ -1,0 +1,51 @@
+// Sums up a recording from the pulses that were taken once the cell was open.
+import ./reading { Estimate, Membrane }
+import ./stages { Landmarks }
+import ./units { Femtofarads, Kilohms, Picoamps, megohm }
+
+pub data Report {
+  pipette: Kilohms,
+  seal: Kilohms,
+  cancelled: Femtofarads,
+  membrane: Membrane,
+  holding_current: Picoamps,
+  noise_femtoamps: Int,
+}
+
+// From the best to the worst.
+pub type Grade = good | fair | poor
+
+// Each number is a median, so one odd pulse can't move it. Every pulse has to show the cell.
+pub fn Report.new(landmarks: Landmarks, cancelled: Femtofarads, pulses: [Estimate]) -> Report {
+  membranes = pulses.map(pulse => pulse.membrane else panic("every assessed pulse shows the cell"))
+  Report {
+    pipette: landmarks.bath,
+    seal: landmarks.seal,
+    cancelled,
+    membrane: Membrane {
+      access: median(membranes.map(membrane => membrane.access)),
+      input: median(membranes.map(membrane => membrane.input)),
+      capacitance: median(membranes.map(membrane => membrane.capacitance)),
+    },
+    holding_current: median(pulses.map(pulse => pulse.holding_current)),
+    noise_femtoamps: median(pulses.map(pulse => pulse.noise_femtoamps)),
+  }
+}
+
+pub fn median<T: Ordered + Copy>(values: [T]) -> T {
+  require values.size > 0
+
+  values.sorted()[values.size / 2]
+}
+
+// A high access resistance lets the cell's voltage stray from the one that's asked for.
+pub fn Report.access_grade(self) -> Grade { grade_of(@membrane.access, 25 * megohm, 40 * megohm) }
+
+// A large holding current means that the cell or its seal leaks.
+pub fn Report.leak_grade(self) -> Grade { grade_of(@holding_current.abs(), 100, 300) }
+
+pub fn Report.grade(self) -> Grade { Grade.all[max(Int(@access_grade()), Int(@leak_grade()))] }
+
+fn grade_of(value: Int, good_up_to: Int, fair_up_to: Int) -> Grade {
+  if value <= good_up_to { :good } else if value <= fair_up_to { :fair } else { :poor }
+}

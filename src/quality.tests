@@ -1,0 +1,36 @@
+import ./samples { healthy_cell, healthy_membrane }
+
+const landmarks = Landmarks { bath: 5000, baseline: 5100, contact: 5700, seal: 1_500_000 }
+
+test "a report has each number's median" {
+  high = Membrane { access: 90_000, input: 900_000, capacitance: 90_000 }
+  low = Membrane { access: 1000, input: 2000, capacitance: 6000 }
+  pulses = [
+    Estimate { resistance: 990_000, holding_current: 50, noise_femtoamps: 9000, membrane: high },
+    Estimate { resistance: 3000, holding_current: -900, noise_femtoamps: 1, membrane: low },
+    Estimate { ..healthy_cell, noise_femtoamps: 1500 },
+  ]
+
+  expect Report.new(landmarks, 6200, pulses) == Report {
+    pipette: 5000,
+    seal: 1_500_000,
+    cancelled: 6200,
+    membrane: healthy_membrane,
+    holding_current: -30,
+    noise_femtoamps: 1500,
+  }
+}
+
+fn grade_with(access: Kilohms, holding_current: Picoamps) -> Grade {
+  membrane = Membrane { ..healthy_membrane, access }
+  Report.new(landmarks, 6200, [Estimate { ..healthy_cell, holding_current, membrane }]).grade()
+}
+
+test grade_with {
+  25_000, -100 => :good
+  25_001, -100 => :fair
+  25_000, -101 => :fair
+  40_000, 300  => :fair
+  40_001, 0    => :poor
+  10_000, -301 => :poor
+}
