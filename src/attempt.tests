@@ -1,0 +1,103 @@
+import ./samples { clean, healthy_cell }
+
+const plan = Plan { site: Site { x: 0, y: 0 }, start_depth: 10, depth_limit: 20 }
+
+fn Attempt.see(edit self, count: Int, reading: Reading) {
+  for _ in 0..count { @observe(reading) }
+}
+
+// What a textbook attempt would read in each stage.
+fn textbook(stage: Stage) -> Reading {
+  match stage {
+    :bath | :descent => clean(5000)
+    :hunt => clean(5500)
+    :seal | :cancel => clean(2_000_000)
+    :opening | :assessment => :clean(healthy_cell)
+  }
+}
+
+// Returns an attempt that has just begun this stage, or finished moving in it.
+fn attempt_at(stage: Stage) -> Attempt {
+  var attempt = Attempt.new(plan)
+  while attempt.stage != stage or (stage is :descent and attempt.depth < plan.start_depth) {
+    attempt.observe(textbook(attempt.stage))
+  }
+
+  attempt
+}
+
+test "a textbook attempt ends with a report" {
+  var attempt = attempt_at(:assessment)
+  attempt.see(25, :clean(healthy_cell))
+  expect attempt.landmarks
+    == Landmarks { bath: 5000, baseline: 5000, contact: 5500, seal: 2_000_000 }
+  expect attempt.outcome is some(:patched(report)) and report.membrane == samples.healthy_membrane
+  expect attempt.depth == 10 and attempt.pressure() == 0
+}
+
+test "a pulse that isn't clean starts a stage's evidence again" {
+  stage = each(:bath, :descent, :hunt, :seal, :cancel, Stage.opening)
+  var attempt = attempt_at(stage)
+  attempt.see(stage.pulses_needed - 1, textbook(stage))
+  attempt.observe(each(:clipped, Reading.unreadable))
+  attempt.see(stage.pulses_needed - 1, textbook(stage))
+  expect attempt.stage == stage
+  attempt.observe(textbook(stage))
+  expect Int(attempt.stage) == Int(stage) + 1
+}
+
+test "the hunt steps on while it's quiet, and stands still for a rise" {
+  var attempt = attempt_at(:hunt)
+  attempt.see(9, clean(5000))
+  expect attempt.depth == 11
+  attempt.see(24, clean(5500))
+  expect attempt.depth == 11 and attempt.pressure() == 30
+
+  // The rise didn't last.
+  attempt.see(5, clean(5499))
+  expect attempt.depth == 12 and attempt.stage is :hunt
+}
+
+test "the hunt tries the depth limit itself, and goes no further" {
+  var attempt = attempt_at(:hunt)
+  attempt.see(54, clean(5000))
+  expect attempt.depth == 20 and attempt.outcome is none
+  attempt.observe(clean(5000))
+  expect attempt.depth == 20 and attempt.outcome == :abandoned(:no_cell)
+}
+
+test "a second of clipping ends any stage, with the pipette still" {
+  var attempt = attempt_at(each(Stage.all))
+  depth = attempt.depth
+  attempt.see(25, :clipped)
+  expect attempt.outcome == :abandoned(:clipping) and attempt.depth == depth
+}
+
+test "readings that never agree end any stage" {
+  stage = each(Stage.all)
+  var attempt = attempt_at(stage)
+  for _ in 0..stage.patience_seconds * pulses_per_second / 2 {
+    attempt.observe(textbook(stage))
+    attempt.observe(:clipped)
+  }
+
+  expect attempt.outcome == :abandoned(stage.on_timeout)
+}
+
+test "a stalled seal gets suction, which stops for a clipped pulse or a gigaseal" {
+  var attempt = attempt_at(:seal)
+  attempt.see(49, clean(5600))
+  expect attempt.pressure() == 0
+  attempt.observe(clean(5600))
+  expect attempt.pressure() == -10
+  attempt.observe(each(:clipped, clean(1_000_000)))
+  expect attempt.pressure() == 0
+}
+
+test "a burst stops at the first sign that the cell has opened" {
+  var attempt = attempt_at(:opening)
+  attempt.see(52, clean(2_000_000))
+  expect attempt.pressure() == -140
+  attempt.observe(each(:clipped, clean(50_000), Reading.clean(healthy_cell)))
+  expect attempt.pressure() == 0
+}
