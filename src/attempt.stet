@@ -34,7 +34,7 @@ type Streak { verdict: Verdict? = none, size: Size = 0, evidence: List<Estimate>
 
 const descent_step = 4
 const hunt_step = 1
-const quiet_pulses_per_hunt_step = 5
+const pulses_per_hunt_step = 5
 const pulses_to_give_up = 25
 
 pub fn Attempt.new(plan: Plan) -> Attempt { Attempt { plan } }
@@ -80,7 +80,9 @@ fn Attempt.act_on_support(edit self) {
 
 fn Attempt.keep_trying(edit self, reading: Reading) {
   if @stage is :seal and reading is :clean(estimate) { @sealing.observe(estimate.resistance) }
-  if @stage is :hunt and @streak.size >= quiet_pulses_per_hunt_step {
+
+  // This doesn't wait for several quiet pulses in a row, which a rise at the threshold never gives.
+  if @stage is :hunt and @waited >= pulses_per_hunt_step {
     if @depth + hunt_step <= @plan.depth_limit {
       @move_to(@depth + hunt_step)
     } else {

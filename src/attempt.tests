@@ -54,8 +54,18 @@ test "the hunt steps on while it's quiet, and stands still for a rise" {
   expect attempt.depth == 11 and attempt.pressure() == 30
 
   // The rise didn't last.
-  attempt.see(5, clean(5499))
+  attempt.observe(clean(5499))
   expect attempt.depth == 12 and attempt.stage is :hunt
+}
+
+test "a rise that flickers at the threshold doesn't stall the hunt" {
+  var attempt = attempt_at(:hunt)
+  for _ in 0..3 {
+    attempt.observe(clean(5501))
+    attempt.observe(clean(5499))
+  }
+
+  expect attempt.depth == 11
 }
 
 test "the hunt tries the depth limit itself, and goes no further" {

@@ -1,0 +1,57 @@
+// Runs an attempt on the rig. Nothing else moves the pipette or sets its pressure.
+import ./amplifier { Amplifier }
+import ./attempt { Attempt, Outcome, Plan }
+import ./reading { Reading }
+import ./rig { Positioner, Valve, parked_depth }
+import ./stages { Stage }
+import ./units { Micrometers, Millibars }
+
+// One test pulse, and the state of the rig as it was made. They're numbered from 1.
+pub data Pulse {
+  number: Int,
+  stage: Stage,
+  depth: Micrometers,
+  pressure: Millibars,
+  dials: amplifier.Dials,
+  reading: Reading,
+}
+
+// Calls `watch` with each pulse, and with the attempt once it has taken that pulse in.
+pub fn run(plan: Plan, watch: fn(Pulse, Attempt)) -> Outcome {
+  // The rig may have been left anywhere.
+  withdraw()
+  Positioner.move_across(plan.site)
+
+  var attempt = Attempt.new(plan), number = 0
+  loop {
+    if attempt.outcome is some(outcome) {
+      withdraw()
+      return outcome
+    }
+
+    number += 1
+    pulse = make_pulse(attempt, number)
+    attempt.observe(pulse.reading)
+    watch(pulse, attempt)
+  }
+}
+
+fn make_pulse(attempt: Attempt, number: Int) -> Pulse {
+  pressure = attempt.pressure()
+  Valve.set_pressure(pressure)
+  Positioner.move_to_depth(attempt.depth)
+  sweep = Amplifier.test_pulse(attempt.dials)
+  Pulse {
+    number,
+    stage: attempt.stage,
+    depth: attempt.depth,
+    pressure,
+    dials: attempt.dials,
+    reading: reading.read(sweep, attempt.dials.range),
+  }
+}
+
+fn withdraw() {
+  Valve.set_pressure(0)
+  Positioner.move_to_depth(parked_depth)
+}

@@ -1,0 +1,89 @@
+// These tests run whole attempts on the simulated rig, and check them against what it really held.
+import ./amplifier { Dials, Sweep }
+import ./rig { Site }
+import ./simulator/bench { Bench }
+import ./simulator/preparation { Trouble }
+import ./stages { Reason }
+
+const plan = Plan { site: Site { x: 50, y: 0 }, start_depth: 50, depth_limit: 600 }
+
+// Passes each call on to a bench, and panics at any that would do harm.
+type Witness { bench: Bench, depth_limit: Micrometers }
+
+Witness is Positioner {
+  fn move_to_depth(edit self, depth: Micrometers) {
+    if depth > @depth_limit { panic("too deep") }
+    if depth != @bench.depth and @bench.pressure < 0 { panic("moved while sucking") }
+    @bench.move_to_depth(depth)
+  }
+
+  fn move_across(edit self, site: Site) { @bench.move_across(site) }
+}
+
+Witness is Valve {
+  fn set_pressure(edit self, pressure: Millibars) {
+    if pressure < 0 and not @bench.preparation.is_touching_cell() { panic("sucked on no cell") }
+    @bench.set_pressure(pressure)
+  }
+}
+
+Witness is Amplifier {
+  fn test_pulse(edit self, dials: Dials) -> Sweep { @bench.test_pulse(dials) }
+}
+
+fn run_on(take bench: Bench, chosen: Plan = plan) -> (Outcome, Bench) {
+  var witness = Witness { bench, depth_limit: chosen.depth_limit }
+  outcome = with Positioner, Valve, Amplifier = edit witness {
+    run(chosen, (_, _) => {})
+  }
+
+  (outcome, witness.bench)
+}
+
+fn is_within(percent: F64, found: Int, truth: F64) -> Bool {
+  F64(found).is_near(truth, truth * percent / 100.0)
+}
+
+test "a cell is patched, and the report has its true numbers" (seed: u16) {
+  trouble = [:ideal, :debris, Trouble.sparks][seed % 3]
+  (outcome, bench) = run_on(Bench.new(seed, 1, trouble))
+  :patched(report) = outcome else panic("the attempt ended with {outcome}")
+  cell = bench.preparation.cell
+  expect is_within(1.0, report.pipette, bench.preparation.pipette * 1.0e6)
+  expect is_within(4.0, report.membrane.access, cell.access * 1.0e6)
+  expect is_within(6.0, report.membrane.capacitance, cell.capacitance * 1000.0)
+  expect report.seal >= units.gigohm
+  expect bench.site == plan.site and bench.depth < 0 and bench.pressure == 0
+}
+
+test "each trouble is abandoned for its own reason" {
+  (trouble, reason) = each(
+    (Trouble.broken_tip, Reason.tip_broken),
+    (:blocked_tip, :tip_blocked),
+    (:clog, :tip_clogged),
+    (:no_cell, :no_cell),
+    (:dirty_tip, :no_seal),
+    (:tough_membrane, :membrane_held),
+    (:fragile_seal, :seal_lost),
+    (:static_storm, :clipping),
+  )
+  (outcome, bench) = run_on(Bench.new(1, 1, trouble))
+  expect outcome == :abandoned(reason)
+  expect bench.depth < 0 and bench.pressure == 0
+}
+
+test "a leaky cell is graded poor" {
+  expect run_on(Bench.new(1, 1, :leaky_cell)).0 is :patched(report) and report.grade() is :poor
+}
+
+test "a depth limit at or just past the start is kept" {
+  (start_depth, depth_limit) = each((0, 0), (0, 1), (7, 7), (50, 51))
+  (outcome, _) = run_on(Bench.new(1, 1, :ideal), Plan { ..plan, start_depth, depth_limit })
+  expect outcome == :abandoned(:no_cell)
+}
+
+test "a pipette that was left in the tissue is withdrawn before it moves across" {
+  var bench = Bench.new(1, 1, :broken_tip)
+  bench.move_to_depth(200)
+  expect run_on(bench).1.site == plan.site
+}
