@@ -10,7 +10,7 @@ const narrow_below_picoamps = 700
 const wide_from_picoamps = 900
 
 // Near a neuron's resting voltage. It helps a seal along, and keeps an open cell quiet.
-const holding_microvolts = -70_000
+pub const holding_microvolts = -70_000
 
 // Below this resistance, the holding voltage would drive a large current.
 const hold_from = 100 * megohm

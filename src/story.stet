@@ -1,0 +1,95 @@
+// Words an attempt for the person who's watching.
+import ./amplifier { pulses_per_second }
+import ./attempt { Attempt, Outcome, Plan }
+import ./driver { Pulse }
+import ./quality { Report }
+import ./tuning
+import ./units { Femtofarads, Kilohms, gigohm, megohm }
+
+pub fn heading(attempt_number: Int, plan: Plan) -> Text {
+  "Attempt {attempt_number}, at x = {plan.site.x} µm, y = {plan.site.y} µm"
+}
+
+// Tells of each stage that's passed, and of suction that's stronger than any before it.
+pub type Narrator {
+  strongest: units.Millibars = 0,
+  pulses: Int = 0,
+  clipped: Int = 0,
+  unreadable: Int = 0,
+}
+
+pub fn Narrator.new() -> Narrator { Narrator {} }
+
+// Returns a line if this pulse brought news.
+pub fn Narrator.line_for(edit self, pulse: Pulse, attempt: Attempt) -> Text? {
+  @pulses += 1
+  @clipped += Int(pulse.reading is :clipped)
+  @unreadable += Int(pulse.reading is :unreadable)
+
+  if attempt.stage != pulse.stage { return @timed(try news_of_stage(attempt)) }
+  if attempt.pressure() >= @strongest { return none }
+  @strongest = attempt.pressure()
+  if attempt.stage is :opening { return @timed("burst of suction at {@strongest} mbar") }
+  :clean(estimate) = pulse.reading else panic("suction only follows a clean pulse")
+  @timed("seal stalled at {ohms(estimate.resistance)}, so sucking at {@strongest} mbar")
+}
+
+pub fn Narrator.ending(self, outcome: Outcome) -> Text {
+  time = "{seconds(@pulses)} s"
+  set_aside = "{@pulses} taken, {@clipped} clipped, {@unreadable} unreadable"
+  match outcome {
+    :patched(report) => "  Patched in {time}. Quality: {report.grade()}\n{details(report)}{row("test pulses", set_aside)}"
+    :abandoned(reason) =>
+      "  Abandoned after {time}: {reason.message}.\n{row("test pulses", set_aside)}"
+  }
+}
+
+fn Narrator.timed(self, news: Str) -> Text { "{seconds(@pulses).pad_start(8)} s  {news}" }
+
+// Says what was shown by the stage that has just been passed.
+fn news_of_stage(attempt: Attempt) -> Text? {
+  marks = attempt.landmarks
+  cancelled = picofarads(attempt.dials.compensation)
+  match attempt.stage {
+    :bath => none
+    :descent => "pipette is {ohms(marks.bath)}, with {cancelled} cancelled"
+    :hunt => "hunting from {attempt.depth} µm, with a baseline of {ohms(marks.baseline)}"
+    :seal => "contact at {attempt.depth} µm, where it rose to {ohms(marks.contact)}"
+    :cancel => "sealed at {ohms(marks.seal)}"
+    :opening => "trimmed the pipette's cancellation to {cancelled}"
+    :assessment => "the cell is open"
+  }
+}
+
+fn details(report: Report) -> Text {
+  membrane = report.membrane
+  [
+    row(
+      "access",
+      "{ohms(membrane.access)} ({report.access_grade()}), of which the pipette is {ohms(report.pipette)}",
+    ),
+    row(
+      "holding current",
+      "{report.holding_current} pA at {tuning.holding_microvolts / 1000} mV ({report.leak_grade()})",
+    ),
+    row("seal", ohms(report.seal)),
+    row("input resistance", ohms(membrane.input)),
+    row(
+      "cell capacitance",
+      "{picofarads(membrane.capacitance)}, after cancelling the pipette's {picofarads(report.cancelled)}",
+    ),
+    row("noise", "{(F64(report.noise_femtoamps) / 1000.0).to_fixed(1)} pA RMS"),
+  ].join("")
+}
+
+fn row(label: Str, value: Str) -> Text { "    {label.pad_end(18)}{value}\n" }
+
+fn seconds(pulses: Int) -> Text { (F64(pulses) / F64(pulses_per_second)).to_fixed(2) }
+
+fn picofarads(capacitance: Femtofarads) -> Text { "{(F64(capacitance) / 1000.0).to_fixed(1)} pF" }
+
+fn ohms(resistance: Kilohms) -> Text {
+  if resistance >= gigohm { return "{(F64(resistance) / F64(gigohm)).to_fixed(2)} GΩ" }
+  places = if resistance >= 100 * megohm { 0 } else if resistance >= 10 * megohm { 1 } else { 2 }
+  "{(F64(resistance) / F64(megohm)).to_fixed(places)} MΩ"
+}
