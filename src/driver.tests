@@ -56,6 +56,10 @@ test "a cell is patched, and the report has its true numbers" (seed: u16) {
   expect bench.site == plan.site and bench.depth < 0 and bench.pressure == 0
 }
 
+test "steady debris doesn't use up a stage's patience" {
+  expect run_on(Bench.new(each(614, 1484, 1500), 1, :debris)).0 is :patched(_)
+}
+
 test "each trouble is abandoned for its own reason" {
   (trouble, reason) = each(
     (Trouble.broken_tip, Reason.tip_broken),

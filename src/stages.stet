@@ -6,13 +6,13 @@ import ./units { Kilohms, Millibars, gigohm, megohm }
 // `on_timeout`, if the pipette has stood still in it for `patience_seconds`.
 pub table Stage | pulses_needed: Size | patience_seconds: Size | on_timeout: Reason
     | pressure: Millibars {
-  bath       | 25 | 10 | :unsteady      | 200
-  descent    | 25 | 10 | :unsteady      | 800
-  hunt       | 25 | 10 | :unsteady      | 30
+  bath       | 25 | 30 | :unsteady      | 200
+  descent    | 25 | 30 | :unsteady      | 800
+  hunt       | 25 | 30 | :unsteady      | 30
   seal       | 25 | 60 | :no_seal       | 0
-  cancel     | 10 | 10 | :unsteady      | 0
+  cancel     | 10 | 30 | :unsteady      | 0
   opening    | 10 | 14 | :membrane_held | 0
-  assessment | 25 | 10 | :unsteady      | 0
+  assessment | 25 | 30 | :unsteady      | 0
 }
 
 pub table Reason | message: Str {
