@@ -13,7 +13,8 @@ pub const pulses_per_second = 25
 pub const pulse_millivolts = 10.0
 
 // Each sample is taken at the end of its interval.
-pub const sample_ms = 0.02
+pub const sample_microseconds = 20
+pub const sample_ms = F64(sample_microseconds) / 1000.0
 pub const baseline_samples = 256
 pub const step_samples = 768
 pub const sweep_samples = baseline_samples + step_samples

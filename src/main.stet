@@ -1,11 +1,13 @@
 // autopatch: lowers a simulated pipette onto a cell, seals it and opens it.
 import cli
+import io
 import ./amplifier { Amplifier }
 import ./attempt { Outcome, Plan }
 import ./driver
 import ./rig { Depth, Positioner, Site, Valve }
 import ./simulator/bench { Bench }
 import ./simulator/preparation { Trouble }
+import ./stopwatch { Stopwatch }
 import ./story { Narrator }
 
 // Patches simulated cells, with a new pipette and a new site for each attempt.
@@ -15,6 +17,7 @@ data Options {
   start_depth: Depth = 100,  // where the hunt for a cell starts, in µm below the surface
   depth_limit: Depth = 300,  // the deepest that the pipette may go, in µm
   trouble: Trouble?,         // what's wrong in every attempt, instead of leaving that to chance
+  timing: Bool,              // say on standard error how long the pulses took to fit
 } where start_depth <= depth_limit, "--start-depth is beyond --depth-limit"
 
 Options is cli.Cli {
@@ -41,27 +44,29 @@ fn plan_for(attempt_number: Count, options: Options) -> Plan {
   }
 }
 
-fn make_attempt(number: Count, options: Options) -> Outcome {
+fn make_attempt(number: Count, options: Options, edit stopwatch: Stopwatch) -> Outcome {
   plan = plan_for(number, options)
   var bench = Bench.new(options.seed, number, options.trouble), narrator = Narrator.new()
   Console.print(story.heading(number, plan))
-  outcome = with Positioner, Valve, Amplifier = edit bench {
+  outcome = with Positioner, Valve, Amplifier = edit bench, Amplifier = edit stopwatch {
     driver.run(plan, (pulse, attempt) => {
       if narrator.line_for(pulse, attempt) is some(line) { Console.print(line) }
     })
   }
 
+  stopwatch.stop()
   Console.print(narrator.ending(outcome))
   outcome
 }
 
 fn main() -> u8 {
   options = cli.read<Options>("autopatch") catch e { return cli.report(e) }
-  var patched = 0
+  var patched = 0, stopwatch = Stopwatch.new()
   for number in 1..=options.attempts {
-    if make_attempt(number, options) is :patched(_) { patched += 1 }
+    if make_attempt(number, options, edit stopwatch) is :patched(_) { patched += 1 }
   }
 
   Console.print("Patched {patched} of {options.attempts}.")
+  if options.timing { io.print_error(stopwatch.summary()) }
   if patched > 0 { 0 } else { 1 }
 }
