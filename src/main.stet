@@ -4,6 +4,7 @@ import io
 import ./amplifier { Amplifier }
 import ./attempt { Outcome, Plan }
 import ./driver
+import ./pulse_log
 import ./rig { Depth, Positioner, Site, Valve }
 import ./simulator/bench { Bench }
 import ./simulator/preparation { Trouble }
@@ -17,6 +18,7 @@ data Options {
   start_depth: Depth = 100,  // where the hunt for a cell starts, in µm below the surface
   depth_limit: Depth = 300,  // the deepest that the pipette may go, in µm
   trouble: Trouble?,         // what's wrong in every attempt, instead of leaving that to chance
+  csv: Bool,                 // print every test pulse as CSV, and the story on standard error
   timing: Bool,              // say on standard error how long the pulses took to fit
 } where start_depth <= depth_limit, "--start-depth is beyond --depth-limit"
 
@@ -44,29 +46,35 @@ fn plan_for(attempt_number: Count, options: Options) -> Plan {
   }
 }
 
+fn tell(text: Str, options: Options) {
+  if options.csv { io.print_error(text) } else { Console.print(text) }
+}
+
 fn make_attempt(number: Count, options: Options, edit stopwatch: Stopwatch) -> Outcome {
   plan = plan_for(number, options)
   var bench = Bench.new(options.seed, number, options.trouble), narrator = Narrator.new()
-  Console.print(story.heading(number, plan))
+  tell(story.heading(number, plan), options)
   outcome = with Positioner, Valve, Amplifier = edit bench, Amplifier = edit stopwatch {
     driver.run(plan, (pulse, attempt) => {
-      if narrator.line_for(pulse, attempt) is some(line) { Console.print(line) }
+      if options.csv { Console.print(pulse_log.row(number, pulse)) }
+      if narrator.line_for(pulse, attempt) is some(line) { tell(line, options) }
     })
   }
 
   stopwatch.stop()
-  Console.print(narrator.ending(outcome))
+  tell(narrator.ending(outcome), options)
   outcome
 }
 
 fn main() -> u8 {
   options = cli.read<Options>("autopatch") catch e { return cli.report(e) }
+  if options.csv { Console.print(pulse_log.header) }
   var patched = 0, stopwatch = Stopwatch.new()
   for number in 1..=options.attempts {
     if make_attempt(number, options, edit stopwatch) is :patched(_) { patched += 1 }
   }
 
-  Console.print("Patched {patched} of {options.attempts}.")
+  tell("Patched {patched} of {options.attempts}.", options)
   if options.timing { io.print_error(stopwatch.summary()) }
   if patched > 0 { 0 } else { 1 }
 }

@@ -67,6 +67,16 @@ test "each attempt has a site of its own" with scenarios {
   })
 }
 
+test "--csv prints a row for each pulse, and moves the story to standard error" with scenarios {
+  with_tool(() => {
+    result = run_command("--trouble static-storm --csv")
+    rows = result.stdout.lines()
+    expect rows.size == 1 + 82 and rows[0] == pulse_log.header
+    expect rows[82] == "1,3280,descent,0,800,0,wide,clipped,,,,"
+    expect result.stderr == run_command("--trouble static-storm").stdout
+  })
+}
+
 test "a wrong option moves nothing" with scenarios {
   with_tool(() => {
     message = "autopatch: --start-depth is beyond --depth-limit (see --help)\n"

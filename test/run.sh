@@ -21,3 +21,18 @@ code=0
 "$PROGRAM" --trouble no-cell --start-depth 0 --depth-limit 20000 > story || code=$?
 [ "$code" = 1 ] || fail "the longest hunt exited with $code"
 grep -q 'no cell was found within the depth limit' story || fail "the longest hunt: $(cat story)"
+
+# Checks the spec's rules from the outside, on the pulses that the program says it made.
+"$PROGRAM" --attempts 200 --seed 7 --depth-limit 180 --csv > pulses.csv 2> story
+awk -F, '
+  function broken(rule) { print rule " on line " NR ": " $0; exit 1 }
+  NR == 1 { next }
+  $1 != attempt { attempt = $1; stage = $3; clean = risen = touched = 0 }
+  $4 > 180 { broken("too deep") }
+  $5 < 0 { sucked++; if (!touched) broken("suction before contact") }
+  $3 != stage { if (clean < 10) broken("a stage passed without clean pulses"); stage = $3; clean = 0 }
+  { clean = $8 == "clean" ? clean + 1 : 0; clipped += $8 == "clipped" }
+  $3 == "bath" { bath = $9 }
+  { risen = $8 == "clean" && $9 > 1.08 * bath ? risen + 1 : 0; if (risen >= 25) touched = 1 }
+  END { if (!sucked || !clipped) { print "the run had no suction, or no clipped pulse"; exit 1 } }
+' pulses.csv

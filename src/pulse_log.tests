@@ -1,0 +1,16 @@
+import ./reading { Reading }
+import ./samples { clean, healthy_cell }
+
+fn row_with(reading: Reading) -> Text {
+  dials = amplifier.Dials { range: :narrow, holding: -70_000 }
+  row(2, Pulse { number: 26, stage: :opening, depth: 140, pressure: -100, dials, reading })
+}
+
+test row_with {
+  clean(1_500_000)     => "2,1040,opening,140,-100,-70000,narrow,clean,1500000,0,,"
+  :clean(healthy_cell) => "2,1040,opening,140,-100,-70000,narrow,clean,215000,0,15000,60000"
+  :clipped             => "2,1040,opening,140,-100,-70000,narrow,clipped,,,,"
+  :unreadable          => "2,1040,opening,140,-100,-70000,narrow,unreadable,,,,"
+}
+
+expect header.count(",") == row_with(:clipped).count(",")
