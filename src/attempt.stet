@@ -27,6 +27,7 @@ pub type Attempt {
   waited: Size = 0,
   streak: Streak = Streak {},
 }
+  claim @depth <= @plan.depth_limit
 
 // The latest pulses in a row that had the same verdict. If that's `supports`, it keeps their
 // numbers.
@@ -53,6 +54,8 @@ pub fn Attempt.pressure(self) -> Millibars {
 // Takes the reading of a pulse that was made with this attempt's depth, pressure and dials.
 pub fn Attempt.observe(edit self, reading: Reading) {
   require @outcome is none
+
+  claim @plan == old @plan
 
   verdict = stages.judge(@stage, @landmarks, reading)
   @dials = tuning.retune(@dials, @stage, reading)
@@ -125,6 +128,8 @@ fn Attempt.begin(edit self, stage: Stage) {
 }
 
 fn Attempt.move_to(edit self, depth: Micrometers) {
+  proved require depth <= @plan.depth_limit
+
   @streak = Streak {}
   @waited = 0
   @depth = depth

@@ -18,6 +18,18 @@ pub data Pulse {
 
 // Calls `watch` with each pulse, and with the attempt once it has taken that pulse in.
 pub fn run(plan: Plan, watch: fn(Pulse, Attempt)) -> Outcome {
+  // **The depth limit.**
+  claim before Positioner.move_to_depth(depth) { depth <= plan.depth_limit }
+
+  // **No sideways moves in tissue.** The tissue begins at a depth of 0.
+  claim before Positioner.move_across(_) {
+    last Positioner.move_to_depth(depth) returned _ and depth < 0
+  }
+
+  // **A safe ending.**
+  claim last Positioner.move_to_depth(depth) returned _ and depth < 0
+  claim last Valve.set_pressure(pressure) returned _ and pressure == 0
+
   // The rig may have been left anywhere.
   withdraw()
   Positioner.move_across(plan.site)

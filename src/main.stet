@@ -11,6 +11,10 @@ import ./simulator/preparation { Trouble }
 import ./stopwatch { Stopwatch }
 import ./story { Narrator }
 
+// The driver's claims cover every move and every change of pressure.
+claim never uses Positioner except [driver.run]
+claim never uses Valve except [driver.run]
+
 // Patches simulated cells, with a new pipette and a new site for each attempt.
 data Options {
   attempts: Count = 1,       // how many attempts to make
