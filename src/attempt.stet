@@ -23,11 +23,45 @@ pub type Attempt {
   pub readonly landmarks: Landmarks = Landmarks {},
   sealing: Sealing = Sealing.new(0),
 
+  // Every reading so far, for the claims.
+  pub readonly seen: ProofOnly<List<Reading>> = proof_only([]),
+
   // These start again whenever the pipette moves or a stage begins.
   waited: Size = 0,
   streak: Streak = Streak {},
 }
   claim @depth <= @plan.depth_limit
+  claim if Int(@stage) > Int(Stage.hunt) { shows_contact(@seen, @landmarks.baseline) }
+  claim if Int(@stage) >= Int(Stage.hunt) { was_measured(@seen, @landmarks.baseline) }
+  claim if @streak.verdict == :supports { ends_clean(@seen, @streak.size) }
+  claim if @streak.verdict == :supports {
+    @streak.evidence.size == @streak.size
+      and every estimate in @streak.evidence { was_measured(@seen, estimate.resistance) }
+  }
+  claim if @streak.verdict == :supports and @stage is :hunt {
+    rises_before(@seen, @seen.size, @streak.size, @landmarks.baseline)
+  }
+
+// For a whole second, every pulse was clean and at least a tenth above the baseline.
+pub spec fn shows_contact(seen: [Reading], baseline: Int) -> Bool {
+  any end in 0..=seen.size { rises_before(seen, end, 25, baseline) }
+}
+
+spec fn rises_before(seen: [Reading], end: Int, count: Int, baseline: Int) -> Bool {
+  0 <= count <= end <= seen.size and every at in end - count..end {
+    seen[at] is :clean(estimate) and 10 * estimate.resistance >= 11 * baseline
+  }
+}
+
+spec fn was_measured(seen: [Reading], resistance: Int) -> Bool {
+  any reading in seen {
+    reading is :clean(estimate) and estimate.resistance == resistance
+  }
+}
+
+spec fn ends_clean(seen: [Reading], count: Int) -> Bool {
+  0 <= count <= seen.size and every at in seen.size - count..seen.size { seen[at] is :clean(_) }
+}
 
 // The latest pulses in a row that had the same verdict. If that's `supports`, it keeps their
 // numbers.
@@ -42,6 +76,9 @@ pub fn Attempt.new(plan: Plan) -> Attempt { Attempt { plan } }
 
 // Suction is only for a pipette whose latest pulse was clean, and showed that more is needed.
 pub fn Attempt.pressure(self) -> Millibars {
+  // **No suction before contact.**
+  claim if result < 0 { shows_contact(@seen, @landmarks.baseline) }
+
   if @outcome is not none { return 0 }
   if @streak.verdict != :undecided { return @stage.pressure }
   match @stage {
@@ -55,11 +92,25 @@ pub fn Attempt.pressure(self) -> Millibars {
 pub fn Attempt.observe(edit self, reading: Reading) {
   require @outcome is none
 
-  claim @plan == old @plan
+  claim @plan == old @plan and @seen == old @seen + [reading]
+
+  // **Clipped pulses aren't evidence.** A stage is passed, or a report made, only straight after a
+  // run of clean pulses, and no stage is skipped.
+  claim if @stage != old @stage or @outcome is some(:patched(_)) { ends_clean(@seen, 10) }
+  claim @stage == old @stage or Int(@stage) == Int(old @stage) + 1
+  claim if @outcome is some(:patched(_)) { old @stage is :assessment }
+
+  // While it can't see, the pipette neither moves nor sucks.
+  claim if reading is not :clean(_) { @depth == old @depth and @pressure() >= 0 }
+
+  // The baseline can't be lowered to make a rise, and the pipette isn't driven into its cell.
+  claim if Int(old @stage) >= Int(Stage.hunt) { @landmarks.baseline == old @landmarks.baseline }
+  claim if Int(@stage) > Int(Stage.hunt) { @depth == old @depth }
 
   verdict = stages.judge(@stage, @landmarks, reading)
   @dials = tuning.retune(@dials, @stage, reading)
   @streak.add(verdict, reading)
+  @seen = proof_only(@seen + [reading])
   @waited += 1
 
   match verdict {
@@ -74,6 +125,8 @@ pub fn Attempt.observe(edit self, reading: Reading) {
 }
 
 fn Attempt.act_on_support(edit self) {
+  proved require @streak.verdict == :supports
+
   if @stage is :descent and @depth < @plan.start_depth {
     @move_to(min(@depth + descent_step, @plan.start_depth))
   } else if @streak.size >= @stage.pulses_needed {
@@ -95,36 +148,27 @@ fn Attempt.keep_trying(edit self, reading: Reading) {
 }
 
 fn Attempt.pass_stage(edit self) {
-  resistance = quality.median(@streak.evidence.map(estimate => estimate.resistance))
+  proved require @streak.verdict == :supports and @streak.size >= @stage.pulses_needed
+
+  evidence = replace(edit @streak, Streak {}).evidence
+  resistance = quality.median(evidence.map(estimate => estimate.resistance))
+  @waited = 0
   match @stage {
-    :bath => {
-      @landmarks.bath = resistance
-      @begin(:descent)
-    }
-    :descent => {
-      @landmarks.baseline = resistance
-      @begin(:hunt)
-    }
+    :bath => @landmarks.bath = resistance
+    :descent => @landmarks.baseline = resistance
     :hunt => {
       @landmarks.contact = resistance
       @sealing = Sealing.new(resistance)
-      @begin(:seal)
     }
-    :seal => {
-      @landmarks.seal = resistance
-      @begin(:cancel)
+    :seal => @landmarks.seal = resistance
+    :cancel | :opening => {}
+    :assessment => {
+      @outcome = :patched(Report.new(@landmarks, @dials.compensation, evidence))
+      return
     }
-    :cancel => @begin(:opening)
-    :opening => @begin(:assessment)
-    :assessment =>
-      @outcome = :patched(Report.new(@landmarks, @dials.compensation, @streak.evidence))
   }
-}
 
-fn Attempt.begin(edit self, stage: Stage) {
-  @streak = Streak {}
-  @waited = 0
-  @stage = stage
+  @stage = Stage.all[Int(@stage) + 1]
 }
 
 fn Attempt.move_to(edit self, depth: Micrometers) {

@@ -1,6 +1,6 @@
 // Runs an attempt on the rig. Nothing else moves the pipette or sets its pressure.
 import ./amplifier { Amplifier }
-import ./attempt { Attempt, Outcome, Plan }
+import ./attempt { Attempt, Outcome, Plan, shows_contact }
 import ./reading { Reading }
 import ./rig { Positioner, Valve, parked_depth }
 import ./stages { Stage }
@@ -26,6 +26,12 @@ pub fn run(plan: Plan, watch: fn(Pulse, Attempt)) -> Outcome {
     last Positioner.move_to_depth(depth) returned _ and depth < 0
   }
 
+  // **No suction before contact.** An attempt's `seen` is just the readings of this run's pulses.
+  claim never uses Valve except [make_pulse, withdraw]
+  claim before make_pulse(attempt, _) {
+    attempt.seen == reading.read.calls.map(call => call.result else :unreadable)
+  }
+
   // **A safe ending.**
   claim last Positioner.move_to_depth(depth) returned _ and depth < 0
   claim last Valve.set_pressure(pressure) returned _ and pressure == 0
@@ -49,6 +55,15 @@ pub fn run(plan: Plan, watch: fn(Pulse, Attempt)) -> Outcome {
 }
 
 fn make_pulse(attempt: Attempt, number: Int) -> Pulse {
+  claim before Valve.set_pressure(pressure) {
+    if pressure < 0 { shows_contact(attempt.seen, attempt.landmarks.baseline) }
+  }
+
+  // The reading is of the sweep that the amplifier has just made.
+  claim before reading.read(sweep, _) {
+    last Amplifier.test_pulse(_) returned made and made == sweep
+  }
+
   pressure = attempt.pressure()
   Valve.set_pressure(pressure)
   Positioner.move_to_depth(attempt.depth)
@@ -64,6 +79,8 @@ fn make_pulse(attempt: Attempt, number: Int) -> Pulse {
 }
 
 fn withdraw() {
+  claim before Valve.set_pressure(pressure) { pressure == 0 }
+
   Valve.set_pressure(0)
   Positioner.move_to_depth(parked_depth)
 }
