@@ -72,6 +72,14 @@ const hunt_step = 1
 const pulses_per_hunt_step = 5
 const pulses_to_give_up = 25
 
+// No stage lets the pipette stand still for more than a minute, and each move goes deeper.
+pub spec fn Attempt.most_pulses_left(self) -> Int {
+  if @outcome is not none { return 0 }
+  minute = 60 * pulses_per_second
+  stages_and_moves_left = Int(Stage.assessment) - Int(@stage) + @plan.depth_limit - @depth
+  stages_and_moves_left * (minute + 1) + max(minute - @waited, 0) + 1
+}
+
 pub fn Attempt.new(plan: Plan) -> Attempt { Attempt { plan } }
 
 // Suction is only for a pipette whose latest pulse was clean, and showed that more is needed.
@@ -93,6 +101,8 @@ pub fn Attempt.observe(edit self, reading: Reading) {
   require @outcome is none
 
   claim @plan == old @plan and @seen == old @seen + [reading]
+  claim @most_pulses_left() < (old self).most_pulses_left()
+  claim terminates
 
   // **Clipped pulses aren't evidence.** A stage is passed, or a report made, only straight after a
   // run of clean pulses, and no stage is skipped.

@@ -111,3 +111,16 @@ test "a burst stops at the first sign that the cell has opened" {
   attempt.observe(each(:clipped, clean(50_000), Reading.clean(healthy_cell)))
   expect attempt.pressure() == 0
 }
+
+type RunLength = Int where 1 <= it <= 60
+
+test "no readings at all can crash an attempt" (start: Stage, runs: List<(Reading, RunLength)>) {
+  var attempt = attempt_at(start)
+  for (reading, length) in runs {
+    for _ in 0..length {
+      if attempt.outcome is not none { break }
+      attempt.observe(reading)
+      expect attempt.pressure() >= 0 or attempt.stage is :seal | :opening
+    }
+  }
+}

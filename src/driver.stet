@@ -32,7 +32,8 @@ pub fn run(plan: Plan, watch: fn(Pulse, Attempt)) -> Outcome {
     attempt.seen == reading.read.calls.map(call => call.result else :unreadable)
   }
 
-  // **A safe ending.**
+  // **A safe ending,** after a limited number of pulses.
+  claim before make_pulse(_, number) { number <= Attempt.new(plan).most_pulses_left() }
   claim last Positioner.move_to_depth(depth) returned _ and depth < 0
   claim last Valve.set_pressure(pressure) returned _ and pressure == 0
 
@@ -42,6 +43,8 @@ pub fn run(plan: Plan, watch: fn(Pulse, Attempt)) -> Outcome {
 
   var attempt = Attempt.new(plan), number = 0
   loop {
+    invariant number + attempt.most_pulses_left() <= Attempt.new(plan).most_pulses_left()
+
     if attempt.outcome is some(outcome) {
       withdraw()
       return outcome
