@@ -86,6 +86,11 @@ test "a depth limit at or just past the start is kept" {
   expect outcome == :abandoned(:no_cell)
 }
 
+test "a cell at the far end of the positioner's travel is patched" {
+  deepest = Plan { ..plan, start_depth: 19_700, depth_limit: 20_000 }
+  expect run_on(Bench.new(1, 1, :ideal), deepest).0 is :patched(_)
+}
+
 test "a pipette that was left in the tissue is withdrawn before it moves across" {
   var bench = Bench.new(1, 1, :broken_tip)
   bench.move_to_depth(200)

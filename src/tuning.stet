@@ -15,9 +15,9 @@ pub const holding_microvolts = -70_000
 // Below this resistance, the holding voltage would drive a large current.
 const hold_from = 100 * megohm
 
-// Where the dials stop.
+// Where the dials stop. A pipette that's wet for the positioner's whole travel has up to 28 pF.
 const max_offset_microvolts = 200_000
-const max_compensation_femtofarads = 20_000
+const max_compensation_femtofarads = 30_000
 
 pub fn retune(dials: Dials, stage: Stage, reading: Reading) -> Dials {
   estimate = match reading {
