@@ -28,7 +28,7 @@ pub type Preparation {
   pub readonly trouble: Trouble,
   pub readonly cell: Cell,
   pub readonly pipette: F64,
-  wall_capacitance: F64,
+  pub readonly wall_capacitance: F64,
   electrode_voltage: F64,
   noise: F64,
 
@@ -38,7 +38,7 @@ pub type Preparation {
   rupture_suction: F64,
   tip: Tip = :free,
   depth: F64 = 0.0,
-  seal: F64 = 0.0,  // what the cell adds to the pipette's resistance
+  pub readonly seal: F64 = 0.0,  // what the cell adds to the pipette's resistance
   strain_seconds: F64 = 0.0,
   debris_pulses: Int = 0,
 }
