@@ -17,3 +17,24 @@
    with the suction off.
 6. Each test pulse is fitted before the next one arrives.
 7. The numbers in a quality report are the cell's, and not the tube's.
+
+## Other rules
+- A pulse is unreadable if it doesn't have the shape of a pipette's or a cell's response, or has no
+  noise at all. Like a clipped one, it starts a stage's evidence again, and stops movement and suction.
+- 25 pulses in a row that show the same fault abandon the attempt. So does standing still for 60 s in
+  the seal, 14 s in the opening, or 30 s in another stage.
+- The hunt steps on after 5 pulses at one depth, if the latest is clean and shows no rise.
+- A seal that grew by less than 30% in 2 s gets 10 mbar more suction, up to 60. The pipette is held at
+  -70 mV from 100 MΩ on.
+- The opening has seven bursts of 0.4 s, 2 s apart, from 100 to 340 mbar. A burst stops at the first
+  sign of a cell.
+- A cell that opens before the gigaseal is abandoned. One that opens by itself afterwards is kept.
+- A seal is lost when it falls below 500 MΩ with no cell's capacitance behind it.
+- A report's grade is the worse of two. Access is good up to 25 MΩ and fair up to 40, and the holding
+  current is good up to 100 pA and fair up to 300. A poor cell still counts as patched.
+- A report's seal is the one with which that stage was passed. Its input resistance includes the
+  seal's leak, as is usual.
+- A resistance above 50 GΩ reads as 50 GΩ. Depths can be set from 0 to 20,000 µm, the positioner's
+  travel.
+- Each attempt has a new pipette and new tissue. Sites are 50 µm apart on a grid of 20 by 20, which
+  starts again after 400 attempts.
