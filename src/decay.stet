@@ -9,7 +9,6 @@
 // the work is on vectors of 32 numbers. Only the time constant isn't linear. Each candidate for it
 // is scored by one dot product with a vector that's worked out at build time, and a parabola
 // through the best three scores places it between them.
-import arrays
 import ./amplifier { Sweep, baseline_samples, filter_ms, sample_ms, step_samples }
 
 pub data Slow { size: F64, time_constant_ms: F64 }
@@ -48,16 +47,15 @@ const misfit_signal_allowance = 1.0e-4
 // Each bin's sum, divided by the root of its width so that all are equally noisy.
 type Bins = [F64; bin_count]
 
-const flat: Bins = arrays.filled_by(bin => F64(bin_edges[bin + 1] - bin_edges[bin]).sqrt())
-const bin_weights: Bins = arrays.map(flat, root_width => 1.0 / root_width)
+const flat: Bins = bins_of(bin => F64(bin_edges[bin + 1] - bin_edges[bin]).sqrt())
+const bin_weights: Bins = bins_of(bin => 1.0 / flat[bin])
 const fast_decay: Bins = binned_decay(filter_ms)
 
 // Two perpendicular unit vectors, which span all that a pipette can record without a cell.
 const flat_axis: Bins = normalized(flat)
 const fast_axis: Bins = normalized(without(fast_decay, flat_axis))
 
-const candidates: [Bins; candidate_count] =
-  arrays.filled_by(at => normalized(cell_part(binned_decay(candidate_ms(F64(at))))))
+const candidates = candidate_shapes()
 
 // Returns none if the sweep doesn't have that shape, or is too still to come from a live amplifier.
 pub simd fn fit(sweep: Sweep) -> Fit? {
@@ -144,6 +142,15 @@ inline fn best_time_constant(cell_current: Bins, variance: F64) -> F64? {
   candidate_ms(F64(best) + 0.5 * (before - after) / (before - 2.0 * scores[best] + after))
 }
 
+fn candidate_shapes() -> [Bins; candidate_count] {
+  var shapes = [[0.0; bin_count]; candidate_count]
+  for at, edit shape in shapes {
+    shape = normalized(cell_part(binned_decay(candidate_ms(F64(at)))))
+  }
+
+  shapes
+}
+
 fn candidate_ms(position: F64) -> F64 { shortest_candidate_ms * candidate_ratio.pow(position) }
 
 // The bins of exp(-t / time_constant_ms). Each is the sum of a geometric series.
@@ -166,7 +173,13 @@ inline fn without(bins: Bins, axis: Bins) -> Bins { minus(bins, dot(bins, axis),
 
 fn normalized(bins: Bins) -> Bins {
   length = dot(bins, bins).sqrt()
-  arrays.map(bins, value => value / length)
+  bins_of(bin => bins[bin] / length)
+}
+
+fn bins_of(value: fn(Int) -> F64) -> Bins {
+  var bins = [0.0; bin_count]
+  for bin in 0..bin_count { bins[bin] = value(bin) }
+  bins
 }
 
 inline fn minus(bins: Bins, times: F64, other: Bins) -> Bins {

@@ -30,7 +30,7 @@ fn plain_solve(step: [F64], time_constant_ms: F64) -> ([F64; 3], F64) {
     }
   }
 
-  products = arrays.map(rows, row => row[3])
+  products = rows.map(row => row[3])
   for pivot in 0..3 {
     for row in 0..3 {
       if row == pivot { continue }
@@ -135,7 +135,12 @@ test "a dead amplifier's flat line is refused" {
 }
 
 fn square_wave(run: Int) -> Sweep {
-  arrays.filled_by(at => if at / run % 2 == 0 { i16(32767) } else { i16(-32768) })
+  var sweep = [i16(0); amplifier.sweep_samples]
+  for at, edit sample in sweep {
+    sample = if at / run % 2 == 0 { 32767 } else { -32768 }
+  }
+
+  sweep
 }
 
 test "the widest swings don't overflow" {
