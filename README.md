@@ -80,8 +80,8 @@ it that the positioner and the valve obey them.
 - That cells do get patched, that each trouble gets its own reason, and the stages' other thresholds.
 - The fit. It's compared with a plain least-squares fit of every sample, and reports are compared with
   the simulated cell: access is within 4% and capacitance within 6%.
-- The deadline. The next pulse comes 19.5 ms after a sweep ends, and fitting and deciding took 0.8 µs
-  on average on one x86-64 server. A script checks the mean, and `--timing` counts any late pulses.
+- The deadline. The next pulse comes 19.5 ms after a sweep ends, and fitting and deciding took about
+  1 µs on average on one x86-64 server. A script checks the mean, and `--timing` counts late pulses.
 - That the program doesn't crash. Its arithmetic is checked as it runs.
 
 The simulator's numbers are plausible, but none of this has been tried on a real rig or recording.

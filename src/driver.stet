@@ -33,7 +33,7 @@ pub fn run(plan: Plan, watch: fn(Pulse, Attempt)) -> Outcome {
   }
 
   // **A safe ending,** after a limited number of pulses.
-  claim before make_pulse(_, number) { number <= Attempt.new(plan).most_pulses_left() }
+  claim before make_pulse(attempt, _) { attempt.seen.size < Attempt.new(plan).most_pulses_left() }
   claim last Positioner.move_to_depth(depth) returned _ and depth < 0
   claim last Valve.set_pressure(pressure) returned _ and pressure == 0
 
@@ -43,7 +43,7 @@ pub fn run(plan: Plan, watch: fn(Pulse, Attempt)) -> Outcome {
 
   var attempt = Attempt.new(plan), number = 0
   loop {
-    invariant number + attempt.most_pulses_left() <= Attempt.new(plan).most_pulses_left()
+    invariant attempt.seen.size + attempt.most_pulses_left() <= Attempt.new(plan).most_pulses_left()
 
     if attempt.outcome is some(outcome) {
       withdraw()
@@ -60,6 +60,13 @@ pub fn run(plan: Plan, watch: fn(Pulse, Attempt)) -> Outcome {
 fn make_pulse(attempt: Attempt, number: Int) -> Pulse {
   claim before Valve.set_pressure(pressure) {
     if pressure < 0 { shows_contact(attempt.seen, attempt.landmarks.baseline) }
+  }
+
+  // The rig is told just what the attempt asks for, so the attempt's claims hold of the rig.
+  claim before Valve.set_pressure(pressure) { pressure == attempt.pressure() }
+  claim before Positioner.move_to_depth(depth) { depth == attempt.depth }
+  claim before Amplifier.test_pulse(_) {
+    Valve.set_pressure called and Positioner.move_to_depth called
   }
 
   // The reading is of the sweep that the amplifier has just made.
