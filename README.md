@@ -68,16 +68,17 @@ it that the positioner and the valve obey them.
   That it's the median at the start depth is only tested.
 - The pipette moves sideways only while it's above the tissue.
 - The pipette is never sent beyond the depth limit, nor any deeper once it has made contact.
-- A pulse counts as clipped exactly when one of its samples is at the converter's limit. No stage is
-  skipped, and none is passed unless at least the last 10 pulses were all clean. After a pulse that
-  isn't clean, the next is made at the same depth and without suction.
+- A pulse counts as clipped exactly when one of its samples is at the converter's limit. After a pulse
+  that isn't clean, the next is made at the same depth and without suction.
+- No stage is skipped. Each is passed exactly when the table above says, by clean pulses in a row that
+  were all taken in that stage and at one depth.
 - An attempt makes a limited number of pulses. When it ends, with a report or a reason, the pipette
   is out of the tissue and the pressure is off.
 - Reading a pulse always ends, and never allocates memory.
 
 ## What's only tested
 
-- That cells do get patched, that each trouble gets its own reason, and the stages' other thresholds.
+- That cells do get patched, and that each trouble gets its own reason.
 - The fit. It's compared with a plain least-squares fit of every sample, and reports are compared with
   the simulated cell: access is within 4% and capacitance within 6%.
 - The deadline. The next pulse comes 19.5 ms after a sweep ends, and fitting and deciding took about

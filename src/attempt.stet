@@ -1,5 +1,6 @@
 // One attempt to patch a cell. It takes a reading at a time, and says what the rig should do next.
 import ./amplifier { Dials, pulses_per_second }
+import ./history { Observation, is_evidence, is_run, pulses_to_pass }
 import ./quality { Report }
 import ./reading { Estimate, Reading }
 import ./rig { Depth, Site, parked_depth }
@@ -23,44 +24,48 @@ pub type Attempt {
   pub readonly landmarks: Landmarks = Landmarks {},
   sealing: Sealing = Sealing.new(0),
 
-  // Every reading so far, for the claims.
-  pub readonly seen: ProofOnly<List<Reading>> = proof_only([]),
+  // Every pulse so far, for the claims.
+  pub readonly seen: ProofOnly<List<Observation>> = proof_only([]),
 
   // These start again whenever the pipette moves or a stage begins.
   waited: Size = 0,
   streak: Streak = Streak {},
 }
   claim @depth <= @plan.depth_limit
+  claim if @stage is :bath | :descent { @depth <= @plan.start_depth }
+  claim every pulse in @seen { Int(pulse.stage) <= Int(@stage) and pulse.depth <= @depth }
   claim if Int(@stage) > Int(Stage.hunt) { shows_contact(@seen, @landmarks.baseline) }
   claim if Int(@stage) >= Int(Stage.hunt) { was_measured(@seen, @landmarks.baseline) }
-  claim if @streak.verdict == :supports { ends_clean(@seen, @streak.size) }
   claim if @streak.verdict == :supports {
     @streak.evidence.size == @streak.size
       and every estimate in @streak.evidence { was_measured(@seen, estimate.resistance) }
   }
-  claim if @streak.verdict == :supports and @stage is :hunt {
-    rises_before(@seen, @seen.size, @streak.size, @landmarks.baseline)
+
+  // The streak holds all of the latest evidence, and nothing else.
+  claim is_run(@seen, @seen.size, @supporting(), @stage, @depth, @landmarks)
+  claim if @outcome is none and @supporting() < @seen.size {
+    not is_evidence(@seen[@seen.size - @supporting() - 1], @stage, @depth, @landmarks)
   }
 
+spec fn Attempt.supporting(self) -> Int {
+  if @streak.verdict == :supports { @streak.size } else { 0 }
+}
+
 // For a whole second, every pulse was clean and at least a tenth above the baseline.
-pub spec fn shows_contact(seen: [Reading], baseline: Int) -> Bool {
+pub spec fn shows_contact(seen: [Observation], baseline: Int) -> Bool {
   any end in 0..=seen.size { rises_before(seen, end, 25, baseline) }
 }
 
-spec fn rises_before(seen: [Reading], end: Int, count: Int, baseline: Int) -> Bool {
+spec fn rises_before(seen: [Observation], end: Int, count: Int, baseline: Int) -> Bool {
   0 <= count <= end <= seen.size and every at in end - count..end {
-    seen[at] is :clean(estimate) and 10 * estimate.resistance >= 11 * baseline
+    seen[at].reading is :clean(estimate) and 10 * estimate.resistance >= 11 * baseline
   }
 }
 
-spec fn was_measured(seen: [Reading], resistance: Int) -> Bool {
-  any reading in seen {
-    reading is :clean(estimate) and estimate.resistance == resistance
+spec fn was_measured(seen: [Observation], resistance: Int) -> Bool {
+  any pulse in seen {
+    pulse.reading is :clean(estimate) and estimate.resistance == resistance
   }
-}
-
-spec fn ends_clean(seen: [Reading], count: Int) -> Bool {
-  0 <= count <= seen.size and every at in seen.size - count..seen.size { seen[at] is :clean(_) }
 }
 
 // The latest pulses in a row that had the same verdict. If that's `supports`, it keeps their
@@ -100,13 +105,22 @@ pub fn Attempt.pressure(self) -> Millibars {
 pub fn Attempt.observe(edit self, reading: Reading) {
   require @outcome is none
 
-  claim @plan == old @plan and @seen == old @seen + [reading]
+  claim @plan == old @plan
+  claim @seen == old @seen + [Observation { stage: old @stage, depth: old @depth, reading }]
   claim @most_pulses_left() < (old self).most_pulses_left()
   claim terminates
 
-  // **Clipped pulses aren't evidence.** A stage is passed, or a report made, only straight after a
-  // run of clean pulses, and no stage is skipped.
-  claim if @stage != old @stage or @outcome is some(:patched(_)) { ends_clean(@seen, 10) }
+  // **Clipped pulses aren't evidence.** A stage is passed, or a report made, exactly when enough of
+  // its own pulses in a row have been clean and shown what it seeks. No stage is skipped.
+  claim (@stage != old @stage or @outcome is some(:patched(_)))
+    == (is_run(
+      @seen,
+      @seen.size,
+      pulses_to_pass(old @stage),
+      old @stage,
+      old @depth,
+      old @landmarks,
+    ) and not (old @stage is :descent and old @depth != @plan.start_depth))
   claim @stage == old @stage or Int(@stage) == Int(old @stage) + 1
   claim if @outcome is some(:patched(_)) { old @stage is :assessment }
 
@@ -120,7 +134,7 @@ pub fn Attempt.observe(edit self, reading: Reading) {
   verdict = stages.judge(@stage, @landmarks, reading)
   @dials = tuning.retune(@dials, @stage, reading)
   @streak.add(verdict, reading)
-  @seen = proof_only(@seen + [reading])
+  @seen = proof_only(@seen + [Observation { stage: @stage, depth: @depth, reading }])
   @waited += 1
 
   match verdict {
@@ -182,7 +196,8 @@ fn Attempt.pass_stage(edit self) {
 }
 
 fn Attempt.move_to(edit self, depth: Micrometers) {
-  proved require depth <= @plan.depth_limit
+  proved require @depth < depth <= @plan.depth_limit
+  proved require if @stage is :bath | :descent { depth <= @plan.start_depth }
 
   @streak = Streak {}
   @waited = 0

@@ -29,7 +29,8 @@ pub fn run(plan: Plan, watch: fn(Pulse, Attempt)) -> Outcome {
   // **No suction before contact.** An attempt's `seen` is just the readings of this run's pulses.
   claim never uses Valve except [make_pulse, withdraw]
   claim before make_pulse(attempt, _) {
-    attempt.seen == reading.read.calls.map(call => call.result else :unreadable)
+    attempt.seen.map(seen => seen.reading)
+      == reading.read.calls.map(call => call.result else :unreadable)
   }
 
   // **A safe ending,** after a limited number of pulses.

@@ -1,0 +1,54 @@
+// What an attempt's pulses have shown, in the words that its claims use. None of this is built.
+//
+// The numbers here are README.md's, written out again on purpose. If they came from stages.stet, a
+// slip there would change the claims too.
+import ./reading { Estimate, Reading }
+import ./stages { Landmarks, Stage }
+import ./units { Micrometers }
+
+// A pulse's reading, and where in the attempt it was taken.
+pub data Observation { stage: Stage, depth: Micrometers, reading: Reading }
+
+pub spec fn pulses_to_pass(stage: Stage) -> Int {
+  if stage is :cancel | :opening { 10 } else { 25 }
+}
+
+// The `count` pulses before `end` were all taken in this stage at this depth, and all support it.
+pub spec fn is_run(
+  seen: [Observation],
+  end: Int,
+  count: Int,
+  stage: Stage,
+  depth: Int,
+  landmarks: Landmarks,
+) -> Bool {
+  0 <= count <= end <= seen.size
+    and every at in end - count..end { is_evidence(seen[at], stage, depth, landmarks) }
+}
+
+pub spec fn is_evidence(
+  pulse: Observation,
+  stage: Stage,
+  depth: Int,
+  landmarks: Landmarks,
+) -> Bool {
+  pulse.stage == stage
+    and pulse.depth == depth
+    and pulse.reading is :clean(estimate)
+    and is_sought(estimate, stage, landmarks)
+}
+
+spec fn is_sought(estimate: Estimate, stage: Stage, landmarks: Landmarks) -> Bool {
+  resistance = estimate.resistance
+  has_cell = estimate.membrane is some(membrane) and membrane.capacitance >= 5000
+  match stage {
+    :bath => 3000 <= resistance <= 9000
+      and -10 <= estimate.holding_current <= 10
+      and -300 <= estimate.uncancelled <= 300
+    :descent => 80 * landmarks.bath <= 100 * resistance <= 115 * landmarks.bath
+    :hunt => 11 * landmarks.baseline <= 10 * resistance <= 20 * landmarks.baseline
+    :seal => resistance >= 1_000_000 and not has_cell
+    :cancel => -100 <= estimate.uncancelled <= 100 and (resistance >= 500_000 or has_cell)
+    :opening | :assessment => has_cell
+  }
+}
