@@ -63,9 +63,11 @@ There are 25 test pulses a second, each of 10 mV. A stage is passed only by clea
 These hold whatever the amplifier records. They're about the commands that the rig is given, and take
 it that the positioner and the valve obey them.
 
-- There's no suction until 25 clean pulses in a row have each read at least 10% above the baseline.
-  The baseline is a resistance that was measured before the hunt, and never changes after that.
-  That it's the median at the start depth is only tested.
+- There's no suction until 25 clean pulses in a row of the hunt have each read at least 10% above the
+  baseline, all at the depth where the pipette still is. The hunt never steps on from such a pulse, and
+  its steps are 1 µm.
+- The baseline is the median of 25 clean pulses in a row at the start depth, which came before that
+  rise. It never changes afterwards.
 - The pipette moves sideways only while it's above the tissue.
 - The pipette is never sent beyond the depth limit, nor any deeper once it has made contact.
 - A pulse counts as clipped exactly when one of its samples is at the converter's limit. After a pulse

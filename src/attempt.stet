@@ -1,6 +1,6 @@
 // One attempt to patch a cell. It takes a reading at a time, and says what the rig should do next.
 import ./amplifier { Dials, pulses_per_second }
-import ./history { Observation, is_evidence, is_run, pulses_to_pass }
+import ./history { Observation, has_baseline, is_evidence, is_median, is_run, pulses_to_pass }
 import ./quality { Report }
 import ./reading { Estimate, Reading }
 import ./rig { Depth, Site, parked_depth }
@@ -34,15 +34,16 @@ pub type Attempt {
   claim @depth <= @plan.depth_limit
   claim if @stage is :bath | :descent { @depth <= @plan.start_depth }
   claim every pulse in @seen { Int(pulse.stage) <= Int(@stage) and pulse.depth <= @depth }
-  claim if Int(@stage) > Int(Stage.hunt) { shows_contact(@seen, @landmarks.baseline) }
-  claim if Int(@stage) >= Int(Stage.hunt) { was_measured(@seen, @landmarks.baseline) }
-  claim if @streak.verdict == :supports {
-    @streak.evidence.size == @streak.size
-      and every estimate in @streak.evidence { was_measured(@seen, estimate.resistance) }
+  claim if @stage is :hunt {
+    has_baseline(@seen, @seen.size - @supporting(), @plan.start_depth, @landmarks.baseline)
   }
+  claim if Int(@stage) > Int(Stage.hunt) { @has_contact() }
 
   // The streak holds all of the latest evidence, and nothing else.
   claim is_run(@seen, @seen.size, @supporting(), @stage, @depth, @landmarks)
+  claim @streak.evidence.size == @supporting() and every at, estimate in @streak.evidence {
+    @seen[@seen.size - @supporting() + at].reading == :clean(estimate)
+  }
   claim if @outcome is none and @supporting() < @seen.size {
     not is_evidence(@seen[@seen.size - @supporting() - 1], @stage, @depth, @landmarks)
   }
@@ -51,21 +52,9 @@ spec fn Attempt.supporting(self) -> Int {
   if @streak.verdict == :supports { @streak.size } else { 0 }
 }
 
-// For a whole second, every pulse was clean and at least a tenth above the baseline.
-pub spec fn shows_contact(seen: [Observation], baseline: Int) -> Bool {
-  any end in 0..=seen.size { rises_before(seen, end, 25, baseline) }
-}
-
-spec fn rises_before(seen: [Observation], end: Int, count: Int, baseline: Int) -> Bool {
-  0 <= count <= end <= seen.size and every at in end - count..end {
-    seen[at].reading is :clean(estimate) and 10 * estimate.resistance >= 11 * baseline
-  }
-}
-
-spec fn was_measured(seen: [Observation], resistance: Int) -> Bool {
-  any pulse in seen {
-    pulse.reading is :clean(estimate) and estimate.resistance == resistance
-  }
+// A sustained rise was seen at the depth where the pipette still is.
+pub spec fn Attempt.has_contact(self) -> Bool {
+  history.shows_contact(@seen, @plan.start_depth, @depth, @landmarks.baseline)
 }
 
 // The latest pulses in a row that had the same verdict. If that's `supports`, it keeps their
@@ -90,7 +79,7 @@ pub fn Attempt.new(plan: Plan) -> Attempt { Attempt { plan } }
 // Suction is only for a pipette whose latest pulse was clean, and showed that more is needed.
 pub fn Attempt.pressure(self) -> Millibars {
   // **No suction before contact.**
-  claim if result < 0 { shows_contact(@seen, @landmarks.baseline) }
+  claim if result < 0 { @has_contact() }
 
   if @outcome is not none { return 0 }
   if @streak.verdict != :undecided { return @stage.pressure }
@@ -126,6 +115,22 @@ pub fn Attempt.observe(edit self, reading: Reading) {
 
   // While it can't see, the pipette neither moves nor sucks.
   claim if reading is not :clean(_) { @depth == old @depth and @pressure() >= 0 }
+
+  // The hunt stands still for a rise, and otherwise takes one small step at a time.
+  claim if old @stage is :hunt and @depth != old @depth {
+    @depth == old @depth + 1
+      and reading is :clean(estimate)
+      and 10 * estimate.resistance < 11 * @landmarks.baseline
+  }
+
+  // A landmark is set once, to the median of the pulses that passed its stage.
+  claim every stage in [Stage.bath, :descent, :hunt, :seal] {
+    if old @stage == stage and @stage != stage {
+      is_median(history.resistances(@seen[@seen.size - 25..]), history.landmark(@landmarks, stage))
+    } else {
+      history.landmark(@landmarks, stage) == history.landmark(old @landmarks, stage)
+    }
+  }
 
   // The baseline can't be lowered to make a rise, and the pipette isn't driven into its cell.
   claim if Int(old @stage) >= Int(Stage.hunt) { @landmarks.baseline == old @landmarks.baseline }
@@ -173,9 +178,15 @@ fn Attempt.keep_trying(edit self, reading: Reading) {
 
 fn Attempt.pass_stage(edit self) {
   proved require @streak.verdict == :supports and @streak.size >= @stage.pulses_needed
+  proved require if @stage is :descent { @depth == @plan.start_depth }
 
-  evidence = replace(edit @streak, Streak {}).evidence
-  resistance = quality.median(evidence.map(estimate => estimate.resistance))
+  streak = replace(edit @streak, Streak {})
+  evidence = streak.evidence.last_items(@stage.pulses_needed)
+  resistances = evidence.map(estimate => estimate.resistance)
+  spec pulses = @seen[@seen.size - evidence.size..@seen.size]
+  prove resistances == history.resistances(pulses)
+  resistance = quality.median(resistances)
+  prove if @stage is :descent { history.is_baseline(pulses, @plan.start_depth, resistance) }
   @waited = 0
   match @stage {
     :bath => @landmarks.bath = resistance
@@ -197,7 +208,7 @@ fn Attempt.pass_stage(edit self) {
 
 fn Attempt.move_to(edit self, depth: Micrometers) {
   proved require @depth < depth <= @plan.depth_limit
-  proved require if @stage is :bath | :descent { depth <= @plan.start_depth }
+  proved require @stage is :hunt or (@stage is :descent and depth <= @plan.start_depth)
 
   @streak = Streak {}
   @waited = 0

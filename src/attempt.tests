@@ -17,9 +17,9 @@ fn textbook(stage: Stage) -> Reading {
 }
 
 // Returns an attempt that has just begun this stage, or finished moving in it.
-fn attempt_at(stage: Stage) -> Attempt {
-  var attempt = Attempt.new(plan)
-  while attempt.stage != stage or (stage is :descent and attempt.depth < plan.start_depth) {
+fn attempt_at(stage: Stage, chosen: Plan = plan) -> Attempt {
+  var attempt = Attempt.new(chosen)
+  while attempt.stage != stage or (stage is :descent and attempt.depth < chosen.start_depth) {
     attempt.observe(textbook(attempt.stage))
   }
 
@@ -56,6 +56,41 @@ test "the hunt steps on while it's quiet, and stands still for a rise" {
   // The rise didn't last.
   attempt.observe(clean(5499))
   expect attempt.depth == 12 and attempt.stage is :hunt
+}
+
+test "the pipette stands still for the whole of a rise, however deep it is" (depth: Depth) {
+  var attempt = attempt_at(:hunt, Plan { ..plan, start_depth: depth, depth_limit: 20_000 })
+  for _ in 0..25 {
+    expect attempt.stage is :hunt
+    attempt.observe(clean(5500))
+    expect attempt.depth == depth
+  }
+
+  expect attempt.stage is :seal
+}
+
+test "low readings at the start depth don't drag the baseline down into a false contact" {
+  var attempt = attempt_at(:descent)
+
+  // The mean, the first, the middle, the last and both extremes all differ from the median.
+  attempt.see(6, clean(4000))
+  attempt.see(1, clean(5050))
+  attempt.see(6, clean(4100))
+  attempt.see(12, clean(5700))
+  expect attempt.stage is :hunt and attempt.landmarks.baseline == 5050
+
+  attempt.see(25, clean(5500))
+  expect attempt.stage is :hunt and attempt.depth == 15
+}
+
+test "a rise that began before the baseline was taken doesn't count towards contact" {
+  var attempt = attempt_at(:descent)
+  attempt.see(13, clean(5000))
+  attempt.see(12, clean(5500))
+  attempt.see(24, clean(5500))
+  expect attempt.stage is :hunt
+  attempt.observe(clean(5500))
+  expect attempt.stage is :seal
 }
 
 test "a rise that flickers at the threshold doesn't stall the hunt" {

@@ -1,6 +1,6 @@
 // Runs an attempt on the rig. Nothing else moves the pipette or sets its pressure.
 import ./amplifier { Amplifier }
-import ./attempt { Attempt, Outcome, Plan, shows_contact }
+import ./attempt { Attempt, Outcome, Plan }
 import ./reading { Reading }
 import ./rig { Positioner, Valve, parked_depth }
 import ./stages { Stage }
@@ -60,7 +60,7 @@ pub fn run(plan: Plan, watch: fn(Pulse, Attempt)) -> Outcome {
 
 fn make_pulse(attempt: Attempt, number: Int) -> Pulse {
   claim before Valve.set_pressure(pressure) {
-    if pressure < 0 { shows_contact(attempt.seen, attempt.landmarks.baseline) }
+    if pressure < 0 { attempt.has_contact() }
   }
 
   // The rig is told just what the attempt asks for, so the attempt's claims hold of the rig.

@@ -9,6 +9,61 @@ import ./units { Micrometers }
 // A pulse's reading, and where in the attempt it was taken.
 pub data Observation { stage: Stage, depth: Micrometers, reading: Reading }
 
+// After the baseline was taken, the pipette stood at this depth for a whole second of the hunt, and
+// every pulse was clean and at least a tenth above that baseline.
+pub spec fn shows_contact(
+  seen: [Observation],
+  start_depth: Int,
+  depth: Int,
+  baseline: Int,
+) -> Bool {
+  any end in 25..=seen.size {
+    has_baseline(seen, end - 25, start_depth, baseline)
+      and every at in end - 25..end { is_rise(seen[at], depth, baseline) }
+  }
+}
+
+pub spec fn is_rise(pulse: Observation, depth: Int, baseline: Int) -> Bool {
+  pulse.stage is :hunt
+    and pulse.depth == depth
+    and pulse.reading is :clean(estimate)
+    and 10 * estimate.resistance >= 11 * baseline
+}
+
+// Among the first `count` pulses are 25 clean ones in a row at the start depth, with this median.
+pub spec fn has_baseline(seen: [Observation], count: Int, start_depth: Int, baseline: Int) -> Bool {
+  count <= seen.size
+    and any end in 25..=count { is_baseline(seen[end - 25..end], start_depth, baseline) }
+}
+
+pub spec fn is_baseline(pulses: [Observation], start_depth: Int, baseline: Int) -> Bool {
+  is_median(resistances(pulses), baseline) and every pulse in pulses {
+    pulse.stage is :descent and pulse.depth == start_depth and pulse.reading is :clean(_)
+  }
+}
+
+// No more than half of the values are on either side of it.
+pub spec fn is_median(values: [Int], middle: Int) -> Bool {
+  values.has(middle)
+    and 2 * values.count(value => value < middle) <= values.size
+    and 2 * values.count(value => value > middle) <= values.size
+}
+
+pub spec fn resistances(pulses: [Observation]) -> [Int] {
+  pulses.map(pulse => if pulse.reading is :clean(estimate) { estimate.resistance } else { 0 })
+}
+
+// The resistance that this stage measures, or 0 if it measures none.
+pub spec fn landmark(landmarks: Landmarks, stage: Stage) -> Int {
+  match stage {
+    :bath => landmarks.bath
+    :descent => landmarks.baseline
+    :hunt => landmarks.contact
+    :seal => landmarks.seal
+    :cancel | :opening | :assessment => 0
+  }
+}
+
 pub spec fn pulses_to_pass(stage: Stage) -> Int {
   if stage is :cancel | :opening { 10 } else { 25 }
 }

@@ -1,4 +1,5 @@
 // Sums up a recording from the pulses that were taken once the cell was open.
+import ./history
 import ./reading { Estimate, Membrane }
 import ./stages { Landmarks }
 import ./units { Femtofarads, Kilohms, Picoamps, megohm }
@@ -32,8 +33,10 @@ pub fn Report.new(landmarks: Landmarks, cancelled: Femtofarads, pulses: [Estimat
   }
 }
 
-pub fn median<T: Ordered + Copy>(values: [T]) -> T {
+pub fn median(values: [Int]) -> Int {
   require values.size > 0
+
+  claim history.is_median(values, result)
 
   values.sorted()[values.size / 2]
 }
