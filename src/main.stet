@@ -15,6 +15,18 @@ import ./story { Narrator }
 claim never uses Positioner except [driver.run]
 claim never uses Valve except [driver.run]
 
+// They're about its plan, which has the depths that the user gave.
+claim before driver.run(plan, _) {
+  any cli.read<Options>(_, _, _, _, _) returned options {
+    plan.start_depth == options.start_depth and plan.depth_limit == options.depth_limit
+  }
+}
+
+// **The user's depth limit,** at the simulated positioner itself.
+claim before Bench.move_to_depth(_, depth) {
+  any cli.read<Options>(_, _, _, _, _) returned options { depth <= options.depth_limit }
+}
+
 // Patches simulated cells, with a new pipette and a new site for each attempt.
 data Options {
   attempts: Count = 1,       // how many attempts to make

@@ -67,6 +67,12 @@ test "each attempt has a site of its own" with scenarios {
   })
 }
 
+test "the sites start again after 400 attempts, and the depths stay as they were" {
+  options = Options { start_depth: 8, depth_limit: 10, trouble: none, csv: false, timing: false }
+  (number, x, y) = each((1, 0, 0), (400, 950, 950), (401, 0, 0), (1_000_022, 50, 50))
+  expect plan_for(number, options) == Plan { site: Site { x, y }, start_depth: 8, depth_limit: 10 }
+}
+
 test "--csv prints a row for each pulse, and moves the story to standard error" with scenarios {
   with_tool(() => {
     result = run_command("--trouble static-storm --csv")
