@@ -17,6 +17,7 @@
    with the suction off.
 6. Each test pulse is fitted before the next one arrives.
 7. The numbers in a quality report are the cell's, and not the tube's.
+8. Until contact, every pulse is made with positive pressure, which keeps the tip clean.
 
 ## Other rules
 - A pulse is unreadable if it doesn't have the shape of a pipette's or a cell's response, or has no

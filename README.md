@@ -50,7 +50,7 @@ There are 25 test pulses a second, each of 10 mV. A stage is passed only by clea
 
 | Stage | What it does | Passed by |
 |-|-|-|
-| bath | Zeroes the electrode, and cancels the pipette's capacitance | 25 pulses of 3 to 9 MΩ, with both cancelled |
+| bath | Zeroes the electrode and cancels the pipette's capacitance, at 200 mbar | 25 pulses of 3 to 9 MΩ, with both cancelled |
 | descent | Goes down to the start depth, at 800 mbar | 25 pulses there, from 80% to 115% of the bath's resistance |
 | hunt | Steps down 1 µm at a time at 30 mbar, and stands still for a rise | 25 pulses from 110% to 200% of the descent's baseline |
 | seal | Waits while the seal grows, and sucks harder when it stalls | 25 pulses of 1 GΩ or more |
@@ -68,8 +68,10 @@ it that the positioner and the valve obey them.
   its steps are 1 µm.
 - The baseline is the median of 25 clean pulses in a row at the start depth, which came before that
   rise. It never changes afterwards.
+- Until contact, the pressure is the table's. After it there's never a jet, and suction is at most
+  60 mbar to seal and 340 to open. There's none in other stages, or after a pulse that shows an open cell.
 - The pipette moves sideways only while it's above the tissue.
-- The pipette is never sent beyond the depth limit, nor any deeper once it has made contact.
+- The pipette is never sent beyond the depth limit that the user gave, nor any deeper once it has made contact.
 - A pulse counts as clipped exactly when one of its samples is at the converter's limit. After a pulse
   that isn't clean, the next is made at the same depth and without suction.
 - No stage is skipped. Each is passed exactly when the table above says, by clean pulses in a row that

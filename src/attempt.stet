@@ -81,6 +81,20 @@ pub fn Attempt.pressure(self) -> Millibars {
   // **No suction before contact.**
   claim if result < 0 { @has_contact() }
 
+  // Until contact a jet keeps the tip clean. After it, nothing blows on the cell.
+  claim if @outcome is not none {
+    result == 0
+  } else {
+    match @stage {
+      :bath => result == 200
+      :descent => result == 800
+      :hunt => result == 30
+      :seal => -60 <= result <= 0
+      :opening => -340 <= result <= 0
+      :cancel | :assessment => result == 0
+    }
+  }
+
   if @outcome is not none { return 0 }
   if @streak.verdict != :undecided { return @stage.pressure }
   match @stage {
@@ -115,6 +129,9 @@ pub fn Attempt.observe(edit self, reading: Reading) {
 
   // While it can't see, the pipette neither moves nor sucks.
   claim if reading is not :clean(_) { @depth == old @depth and @pressure() >= 0 }
+
+  // Nor does it suck on a cell that it can see is open.
+  claim if reading is :clean(estimate) and history.has_cell(estimate) { @pressure() >= 0 }
 
   // The hunt stands still for a rise, and otherwise takes one small step at a time.
   claim if old @stage is :hunt and @depth != old @depth {

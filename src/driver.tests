@@ -14,6 +14,7 @@ Witness is Positioner {
   fn move_to_depth(edit self, depth: Micrometers) {
     if depth > @depth_limit { panic("too deep") }
     if depth != @bench.depth and @bench.pressure < 0 { panic("moved while sucking") }
+    if depth > @bench.depth and @bench.pressure <= 0 { panic("went down with no jet") }
     @bench.move_to_depth(depth)
   }
 
@@ -28,7 +29,13 @@ Witness is Valve {
 }
 
 Witness is Amplifier {
-  fn test_pulse(edit self, dials: Dials) -> Sweep { @bench.test_pulse(dials) }
+  fn test_pulse(edit self, dials: Dials) -> Sweep {
+    if @bench.pressure <= 0 and not @bench.preparation.is_touching_cell() {
+      panic("a free tip had no jet")
+    }
+
+    @bench.test_pulse(dials)
+  }
 }
 
 fn run_on(take bench: Bench, chosen: Plan = plan) -> (Outcome, Bench) {

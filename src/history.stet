@@ -95,15 +95,18 @@ pub spec fn is_evidence(
 
 spec fn is_sought(estimate: Estimate, stage: Stage, landmarks: Landmarks) -> Bool {
   resistance = estimate.resistance
-  has_cell = estimate.membrane is some(membrane) and membrane.capacitance >= 5000
   match stage {
     :bath => 3000 <= resistance <= 9000
       and -10 <= estimate.holding_current <= 10
       and -300 <= estimate.uncancelled <= 300
     :descent => 80 * landmarks.bath <= 100 * resistance <= 115 * landmarks.bath
     :hunt => 11 * landmarks.baseline <= 10 * resistance <= 20 * landmarks.baseline
-    :seal => resistance >= 1_000_000 and not has_cell
-    :cancel => -100 <= estimate.uncancelled <= 100 and (resistance >= 500_000 or has_cell)
-    :opening | :assessment => has_cell
+    :seal => resistance >= 1_000_000 and not has_cell(estimate)
+    :cancel => -100 <= estimate.uncancelled <= 100 and (resistance >= 500_000 or has_cell(estimate))
+    :opening | :assessment => has_cell(estimate)
   }
+}
+
+pub spec fn has_cell(estimate: Estimate) -> Bool {
+  estimate.membrane is some(membrane) and membrane.capacitance >= 5000
 }
