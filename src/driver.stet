@@ -26,12 +26,28 @@ pub fn run(plan: Plan, watch: fn(Pulse, Attempt)) -> Outcome {
     last Positioner.move_to_depth(depth) returned _ and depth < 0
   }
 
-  // **No suction before contact.** An attempt's `seen` is just the readings of this run's pulses.
+  // Between the first withdrawal and the last, the rig does nothing but make the attempt's pulses.
   claim never uses Valve except [make_pulse, withdraw]
+  claim never uses Positioner.move_to_depth except [make_pulse, withdraw]
+  claim never uses Amplifier except [make_pulse]
+  claim before make_pulse(attempt, _) {
+    withdraw.calls.size == 1 and attempt.plan == plan and attempt.outcome is none
+  }
+
+  // The attempt takes in every pulse that's made, and no other. So its claims are about real ones.
   claim before make_pulse(attempt, _) {
     attempt.seen.map(seen => seen.reading)
       == reading.read.calls.map(call => call.result else :unreadable)
   }
+
+  claim before Attempt.observe(attempt, found) {
+    last make_pulse(asked, _) returned pulse
+      and asked == attempt
+      and pulse.reading == found
+      and make_pulse.calls.size == Attempt.observe.calls.size + 1
+  }
+
+  claim any Attempt.observe(attempt, _) returned _ { attempt.outcome == result }
 
   // **A safe ending,** after a limited number of pulses.
   claim before make_pulse(attempt, _) { attempt.seen.size < Attempt.new(plan).most_pulses_left() }
@@ -59,21 +75,33 @@ pub fn run(plan: Plan, watch: fn(Pulse, Attempt)) -> Outcome {
 }
 
 fn make_pulse(attempt: Attempt, number: Int) -> Pulse {
+  // **No suction before contact.**
   claim before Valve.set_pressure(pressure) {
     if pressure < 0 { attempt.has_contact() }
   }
 
-  // The rig is told just what the attempt asks for, so the attempt's claims hold of the rig.
+  // The rig is told just what the attempt asks for, so the attempt's claims hold of the rig. The
+  // jet is on before the pipette moves.
   claim before Valve.set_pressure(pressure) { pressure == attempt.pressure() }
-  claim before Positioner.move_to_depth(depth) { depth == attempt.depth }
-  claim before Amplifier.test_pulse(_) {
-    Valve.set_pressure called and Positioner.move_to_depth called
+  claim before Positioner.move_to_depth(depth) {
+    depth == attempt.depth and Valve.set_pressure called
   }
 
-  // The reading is of the sweep that the amplifier has just made.
-  claim before reading.read(sweep, _) {
-    last Amplifier.test_pulse(_) returned made and made == sweep
+  claim before Amplifier.test_pulse(dials) {
+    dials == attempt.dials and Valve.set_pressure called and Positioner.move_to_depth called
   }
+
+  // The reading is of the sweep that the amplifier has just made, and no sweep is thrown away.
+  claim before reading.read(sweep, range) {
+    range == attempt.dials.range and last Amplifier.test_pulse(_) returned made and made == sweep
+  }
+
+  claim Amplifier.test_pulse.calls.size == 1
+  claim last reading.read(_, _) returned found and result.reading == found
+
+  // What's watched and logged is what was done.
+  claim result.number == number and result.stage == attempt.stage and result.depth == attempt.depth
+  claim result.pressure == attempt.pressure() and result.dials == attempt.dials
 
   pressure = attempt.pressure()
   Valve.set_pressure(pressure)
@@ -90,7 +118,9 @@ fn make_pulse(attempt: Attempt, number: Int) -> Pulse {
 }
 
 fn withdraw() {
+  // Suction stops first, or the pipette would drag its cell out with it.
   claim before Valve.set_pressure(pressure) { pressure == 0 }
+  claim before Positioner.move_to_depth(depth) { depth < 0 and Valve.set_pressure called }
 
   Valve.set_pressure(0)
   Positioner.move_to_depth(parked_depth)

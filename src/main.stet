@@ -11,9 +11,10 @@ import ./simulator/preparation { Trouble }
 import ./stopwatch { Stopwatch }
 import ./story { Narrator }
 
-// The driver's claims cover every move and every change of pressure.
+// The driver's claims cover every move, every change of pressure and every pulse.
 claim never uses Positioner except [driver.run]
 claim never uses Valve except [driver.run]
+claim never uses Amplifier except [driver.run]
 
 // They're about its plan, which has the depths that the user gave.
 claim before driver.run(plan, _) {
