@@ -78,7 +78,8 @@ it that the positioner and the valve obey them.
   were all taken in that stage and at one depth.
 - An attempt makes a limited number of pulses. When it ends, with a report or a reason, the pipette
   is out of the tissue and the pressure is off.
-- Reading a pulse always ends, and never allocates memory.
+- Reading a pulse and deciding what to do about it always end, and never crash. Reading one never
+  allocates memory.
 
 ## What's only tested
 
@@ -87,7 +88,8 @@ it that the positioner and the valve obey them.
   the simulated cell: access is within 4% and capacitance within 6%.
 - The deadline. The next pulse comes 19.5 ms after a sweep ends, and fitting and deciding took about
   1 µs on average on one x86-64 server. A script checks the mean, and `--timing` counts late pulses.
-- That the program doesn't crash. Its arithmetic is checked as it runs.
+- That the rest doesn't crash: the simulator, the printing and the counting of pulses. Their
+  arithmetic is checked as they run.
 
 The simulator's numbers are plausible, but none of this has been tried on a real rig or recording.
 

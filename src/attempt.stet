@@ -39,6 +39,10 @@ pub type Attempt {
   }
   claim if Int(@stage) > Int(Stage.hunt) { @has_contact() }
 
+  // These keep its arithmetic from overflowing.
+  claim @streak.size <= @waited <= @seen.size
+  claim -tuning.max_offset_microvolts <= @dials.offset <= tuning.max_offset_microvolts
+
   // The streak holds all of the latest evidence, and nothing else.
   claim is_run(@seen, @seen.size, @supporting(), @stage, @depth, @landmarks)
   claim @streak.evidence.size == @supporting() and every at, estimate in @streak.evidence {
@@ -78,6 +82,8 @@ pub fn Attempt.new(plan: Plan) -> Attempt { Attempt { plan } }
 
 // Suction is only for a pipette whose latest pulse was clean, and showed that more is needed.
 pub fn Attempt.pressure(self) -> Millibars {
+  claim never panics
+
   // **No suction before contact.**
   claim if result < 0 { @has_contact() }
 
@@ -107,11 +113,13 @@ pub fn Attempt.pressure(self) -> Millibars {
 // Takes the reading of a pulse that was made with this attempt's depth, pressure and dials.
 pub fn Attempt.observe(edit self, reading: Reading) {
   require @outcome is none
+  proved require @seen.size < Attempt.new(@plan).most_pulses_left()
 
   claim @plan == old @plan
   claim @seen == old @seen + [Observation { stage: old @stage, depth: old @depth, reading }]
   claim @most_pulses_left() < (old self).most_pulses_left()
   claim terminates
+  claim never panics
 
   // **Clipped pulses aren't evidence.** A stage is passed, or a report made, exactly when enough of
   // its own pulses in a row have been clean and shown what it seeks. No stage is skipped.

@@ -23,6 +23,7 @@ pub fn read(sweep: Sweep, range: Range) -> Reading {
   claim (result is :clipped) == any sample in sweep { sample == -32768 or sample == 32767 }
   claim never allocates
   claim terminates
+  claim never panics
 
   (lowest, highest) = extremes(sweep)
   if lowest == i16.min_value() or highest == i16.max_value() { return :clipped }

@@ -12,7 +12,7 @@ pub type Sealing {
   reviewed_at: Kilohms,
   pulses_since_review: Size = 0,
 }
-  claim @strength <= max_sealing_strength
+  claim @strength <= max_sealing_strength and @pulses_since_review < review_pulses
 
 const review_pulses = 2 * pulses_per_second
 const growing_percent = 130

@@ -16,7 +16,7 @@ pub const holding_microvolts = -70_000
 const hold_from = 100 * megohm
 
 // Where the dials stop. A pipette that's wet for the positioner's whole travel has up to 28 pF.
-const max_offset_microvolts = 200_000
+pub const max_offset_microvolts = 200_000
 const max_compensation_femtofarads = 30_000
 
 pub fn retune(dials: Dials, stage: Stage, reading: Reading) -> Dials {
