@@ -4,6 +4,7 @@ import ./rig { Site }
 import ./simulator/bench { Bench }
 import ./simulator/preparation { Trouble }
 import ./stages { Reason }
+import ./truth
 
 const plan = Plan { site: Site { x: 50, y: 0 }, start_depth: 50, depth_limit: 600 }
 
@@ -47,30 +48,11 @@ fn run_on(take bench: Bench, chosen: Plan = plan) -> (Outcome, Bench) {
   (outcome, witness.bench)
 }
 
-fn is_within(percent: F64, found: Int, truth: F64) -> Bool {
-  F64(found).is_near(truth, truth * percent / 100.0)
-}
-
 test "a cell is patched, and the report has its true numbers" (seed: u16) {
   trouble = [:ideal, :debris, Trouble.sparks][seed % 3]
   (outcome, bench) = run_on(Bench.new(seed, 1, trouble))
   :patched(report) = outcome else panic("the attempt ended with {outcome}")
-  cell = bench.preparation.cell
-  expect is_within(1.0, report.pipette, bench.preparation.pipette * 1.0e6)
-  expect is_within(4.0, report.membrane.access, cell.access * 1.0e6)
-  expect is_within(6.0, report.membrane.capacitance, cell.capacitance * 1000.0)
-  expect report.seal >= units.gigohm
-
-  // The wall gains up to 0.6 pF on the way down.
-  expect 0.0 < F64(report.cancelled) - bench.preparation.wall_capacitance * 1000.0 < 650.0
-
-  // The seal's leak is in parallel with the cell.
-  leak = bench.preparation.seal + bench.preparation.pipette
-  through_cell = cell.access + cell.resistance
-  total = report.membrane.access + report.membrane.input
-  expect is_within(2.0, total, 1.0e6 / (1.0 / through_cell + 1.0 / leak))
-  holding_current = -70.0 / leak + (-70.0 - cell.resting_voltage) / through_cell
-  expect F64(report.holding_current).is_near(holding_current, 1.5)
+  truth.expect_true_numbers(report, bench.preparation)
   expect bench.site == plan.site and bench.depth < 0 and bench.pressure == 0
 }
 

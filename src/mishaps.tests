@@ -1,0 +1,165 @@
+// These tests run whole attempts on an ideal preparation, and make something go wrong at a chosen
+// pulse. That reaches the endings that none of the simulator's own troubles leads to.
+import random
+import ./amplifier { Amplifier, Dials, Sweep, sweep_samples }
+import ./attempt { Outcome, Plan }
+import ./driver { Pulse }
+import ./rig { Positioner, Site, Valve }
+import ./simulator/circuit { Circuit, Spark }
+import ./simulator/preparation { Preparation }
+import ./stages { Reason, Stage }
+import ./truth
+import ./units { Micrometers, Millibars }
+
+const plan = Plan { site: Site { x: 0, y: 0 }, start_depth: 50, depth_limit: 2000 }
+
+// Each lasts for the rest of the attempt.
+type Mishap =
+  | cell_opens      // the membrane gives way, whatever the pressure
+  | cell_closes     // it heals over the tip
+  | cell_falls_off  // the tip is left bare
+  | tip_breaks
+  | amplifier_dies  // it records a flat line
+  | ticking         // a small spark bends every sweep
+  | flicker         // a large spark clips every tenth sweep
+
+type FaultyRig {
+  preparation: Preparation,
+  rng: random.Rng,
+  mishap: Mishap?,
+  sound_pulses: Int,  // how many come before the mishap
+  pulses: Int = 0,
+  circuit: Circuit = Circuit { leak: 1.0 },
+  depth: Micrometers = 0,
+  pressure: Millibars = 0,
+}
+
+FaultyRig is Positioner {
+  fn move_to_depth(edit self, depth: Micrometers) { @depth = depth }
+
+  fn move_across(self, _site: Site) {}
+}
+
+FaultyRig is Valve {
+  fn set_pressure(edit self, pressure: Millibars) { @pressure = pressure }
+}
+
+FaultyRig is Amplifier {
+  fn test_pulse(edit self, dials: Dials) -> Sweep {
+    since = @pulses - @sound_pulses
+    @pulses += 1
+
+    // As in the simulator, a seal stops growing once its cell is open.
+    if since < 0 or @mishap != :cell_opens {
+      @circuit = @preparation.advance(@depth, @pressure, edit @rng)
+    }
+
+    var circuit = copy @circuit, spark: Spark? = none
+    if since >= 0 and @mishap is some(mishap) {
+      match mishap {
+        :cell_opens => circuit.cell = @preparation.cell
+        :cell_closes => circuit.cell = none
+        :cell_falls_off => {
+          circuit.cell = none
+          circuit.leak = @preparation.pipette
+        }
+        :tip_breaks => circuit.leak = 0.002
+        :amplifier_dies => return [i16(0); sweep_samples]
+        :ticking => spark = Spark { at: 600, size: 500.0 }
+        :flicker => if since % 10 == 0 { spark = Spark { at: 600, size: 50_000.0 } }
+      }
+    }
+
+    circuit.record(dials, edit @rng, spark)
+  }
+}
+
+// `pulses` are those from the mishap on.
+data Run { outcome: Outcome, pulses: List<Pulse>, preparation: Preparation }
+
+fn run_with(seed: Int, mishap: Mishap?, sound_pulses: Int) -> Run {
+  var rng = random.new(seed), pulses = List<Pulse>()
+  preparation = Preparation.new(:ideal, edit rng)
+  var faulty = FaultyRig { preparation, rng, mishap, sound_pulses }
+  outcome = with Positioner, Valve, Amplifier = edit faulty {
+    driver.run(plan, (pulse, _) => if pulse.number > sound_pulses { pulses.push(pulse) })
+  }
+
+  expect faulty.depth < 0 and faulty.pressure == 0
+  Run { outcome, pulses, preparation: faulty.preparation }
+}
+
+type Percent = Int where 0 <= it <= 100
+
+// Rehearses the attempt to find the pulse that's this far through the stage, and strikes there.
+fn strike(seed: Int, mishap: Mishap, stage: Stage, percent: Percent) -> Run {
+  in_stage = run_with(seed, none, 0).pulses.filter(pulse => pulse.stage == stage)
+  run_with(seed, mishap, in_stage[(in_stage.size - 1) * percent / 100].number - 1)
+}
+
+// The first pulse's pressure was chosen before the mishap could be seen.
+fn Run.stops_sucking(self) -> Bool { @pulses[1..].all(pulse => pulse.pressure >= 0) }
+
+// A change that's too large for the narrow range costs one clipped pulse before it's seen.
+fn Run.expect_abandoned_in_a_second(self, reason: Reason) {
+  expect @outcome == :abandoned(reason)
+  expect @pulses.size == 25 + Int(@pulses[0].reading is :clipped)
+  expect @stops_sucking() and @pulses.all(pulse => pulse.depth == @pulses[0].depth)
+}
+
+test "a cell that opens before the gigaseal is abandoned" (seed: u16, percent: Percent) {
+  strike(seed, :cell_opens, :seal, percent).expect_abandoned_in_a_second(:opened_early)
+}
+
+test "a cell that opens by itself behind a gigaseal is kept, and gets no burst" (
+  seed: u16,
+  percent: Percent,
+) {
+  run = strike(seed, :cell_opens, :cancel, percent)
+  :patched(report) = run.outcome else panic("the attempt ended with {run.outcome}")
+  truth.expect_true_numbers(report, run.preparation)
+  expect run.pulses.all(pulse => pulse.pressure == 0)
+}
+
+test "a cell that opens by itself during the bursts gets no more of them" {
+  run = strike(each(1, 2), :cell_opens, :opening, each(0, 5, 50))
+  :patched(report) = run.outcome else panic("the attempt ended with {run.outcome}")
+  truth.expect_true_numbers(report, run.preparation)
+  expect run.stops_sucking()
+}
+
+test "a cell that's lost while it's measured gets no report" {
+  run = strike(each(1, 2), each(:cell_closes, Mishap.cell_falls_off), :assessment, each(0, 50, 100))
+  run.expect_abandoned_in_a_second(:cell_lost)
+}
+
+test "a cell that falls off a gigaseal isn't taken for one that opened" {
+  run = strike(1, :cell_falls_off, each(:cancel, Stage.opening), each(0, 5, 100))
+  run.expect_abandoned_in_a_second(:seal_lost)
+}
+
+test "a tip that breaks on the way is abandoned" {
+  run = strike(1, :tip_breaks, each(:bath, :descent, Stage.hunt), each(0, 50, 100))
+  run.expect_abandoned_in_a_second(:tip_broken)
+}
+
+test "pulses that can't be fitted end any stage" {
+  run = strike(1, each(:amplifier_dies, Mishap.ticking), each(Stage.all), 50)
+  run.expect_abandoned_in_a_second(:unreadable)
+}
+
+test "readings that never settle end any stage, once its patience runs out" {
+  (stage, seconds, reason) = each(
+    (Stage.bath, 30, Reason.unsteady),
+    (:descent, 30, :unsteady),
+    (:hunt, 30, :unsteady),
+    (:seal, 60, :no_seal),
+    (:cancel, 30, :unsteady),
+    (:opening, 14, :membrane_held),
+    (:assessment, 30, :unsteady),
+  )
+  run = strike(1, :flicker, stage, 0)
+  expect run.outcome == :abandoned(reason) and run.pulses.all(pulse => pulse.stage == stage)
+  last_depth = run.pulses[run.pulses.size - 1].depth
+  expect run.pulses.count(pulse => pulse.depth == last_depth) == seconds * 25
+}

@@ -1,0 +1,27 @@
+// Compares a report with the simulated cell that it's about.
+import ./quality { Report }
+import ./simulator/preparation { Preparation }
+import ./units
+
+fn is_within(percent: F64, found: Int, truth: F64) -> Bool {
+  F64(found).is_near(truth, truth * percent / 100.0)
+}
+
+pub fn expect_true_numbers(report: Report, preparation: Preparation) {
+  cell = preparation.cell
+  expect is_within(1.0, report.pipette, preparation.pipette * 1.0e6)
+  expect is_within(4.0, report.membrane.access, cell.access * 1.0e6)
+  expect is_within(6.0, report.membrane.capacitance, cell.capacitance * 1000.0)
+  expect report.seal >= units.gigohm
+
+  // The wall gains up to 0.6 pF on the way down.
+  expect 0.0 < F64(report.cancelled) - preparation.wall_capacitance * 1000.0 < 650.0
+
+  // The seal's leak is in parallel with the cell.
+  leak = preparation.seal + preparation.pipette
+  through_cell = cell.access + cell.resistance
+  total = report.membrane.access + report.membrane.input
+  expect is_within(2.0, total, 1.0e6 / (1.0 / through_cell + 1.0 / leak))
+  holding_current = -70.0 / leak + (-70.0 - cell.resting_voltage) / through_cell
+  expect F64(report.holding_current).is_near(holding_current, 1.5)
+}
