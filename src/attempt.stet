@@ -39,8 +39,8 @@ pub type Attempt {
   }
   claim if Int(@stage) > Int(Stage.hunt) { @has_contact() }
 
-  // These keep its arithmetic from overflowing.
-  claim @streak.size <= @waited <= @seen.size
+  // These keep its arithmetic in range.
+  claim Int(@streak.verdict is not none) <= @streak.size <= @waited <= @seen.size
   claim -tuning.max_offset_microvolts <= @dials.offset <= tuning.max_offset_microvolts
 
   // The streak holds all of the latest evidence, and nothing else.
@@ -105,7 +105,8 @@ pub fn Attempt.pressure(self) -> Millibars {
   if @streak.verdict != :undecided { return @stage.pressure }
   match @stage {
     :seal => -@sealing.strength
-    :opening => -suction.burst_strength(@waited)
+    // The stage's first pulse only looks, so the bursts start from its second.
+    :opening => -suction.burst_strength(@waited - 1)
     else => @stage.pressure
   }
 }

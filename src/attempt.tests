@@ -139,6 +139,22 @@ test "a stalled seal gets suction, which stops for a clipped pulse or a gigaseal
   expect attempt.pressure() == 0
 }
 
+test "a membrane that holds gets seven bursts of 0.4 s, 2 s apart" {
+  var attempt = attempt_at(:opening), pressures = List<Millibars>()
+  while attempt.outcome is none {
+    pressures.push(attempt.pressure())
+    attempt.observe(clean(2_000_000))
+  }
+
+  // The first pulse looks whether the cell is open already.
+  var expected: List<Millibars> = [0]
+  for pressure in [-100, -140, -180, -220, -260, -300, -340] {
+    expected += List.filled(10, pressure) + List.filled(40, 0)
+  }
+
+  expect pressures == expected[..350] and attempt.outcome == :abandoned(:membrane_held)
+}
+
 test "a burst stops at the first sign that the cell has opened" {
   var attempt = attempt_at(:opening)
   attempt.see(52, clean(2_000_000))

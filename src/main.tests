@@ -13,19 +13,19 @@ test "an attempt that opens a cell ends with a quality report" with scenarios {
        29.96 s  sealed at 1.60 GΩ
        30.44 s  trimmed the pipette's cancellation to 6.6 pF
        30.48 s  burst of suction at -100 mbar
-       32.44 s  burst of suction at -140 mbar
-       34.44 s  burst of suction at -180 mbar
-       36.44 s  burst of suction at -220 mbar
-       38.44 s  burst of suction at -260 mbar
-       38.96 s  the cell is open
-      Patched in 39.96 s. Quality: good
+       32.48 s  burst of suction at -140 mbar
+       34.48 s  burst of suction at -180 mbar
+       36.48 s  burst of suction at -220 mbar
+       38.48 s  burst of suction at -260 mbar
+       39.00 s  the cell is open
+      Patched in 40.00 s. Quality: good
         access            22.9 MΩ (good), of which the pipette is 6.92 MΩ
         holding current   -11 pA at -70 mV (good)
         seal              1.60 GΩ
         input resistance  181 MΩ
         cell capacitance  78.2 pF, after cancelling the pipette's 6.6 pF
         noise             1.0 pA RMS
-        test pulses       999 taken, 0 clipped, 0 unreadable
+        test pulses       1000 taken, 0 clipped, 0 unreadable
 
     Patched 1 of 1.
 
