@@ -39,6 +39,11 @@ pub type Attempt {
   }
   claim if Int(@stage) > Int(Stage.hunt) { @has_contact() }
 
+  // A report says that its cell was held at -70 mV.
+  claim if Int(@stage) > Int(Stage.seal) or (@stage is :seal and @supporting() > 0) {
+    @dials.holding == -70_000
+  }
+
   // These keep its arithmetic in range.
   claim Int(@streak.verdict is not none) <= @streak.size <= @waited <= @seen.size
   claim -tuning.max_offset_microvolts <= @dials.offset <= tuning.max_offset_microvolts
@@ -158,6 +163,14 @@ pub fn Attempt.observe(edit self, reading: Reading) {
     }
   }
 
+  // A report is made from the assessment's 25 pulses, and from no others.
+  claim if @outcome is some(:patched(report)) {
+    report.pipette == @landmarks.bath
+      and report.seal == @landmarks.seal
+      and report.cancelled == @dials.compensation
+      and quality.sums_up(report, history.estimates(@seen[@seen.size - 25..]))
+  }
+
   // The baseline can't be lowered to make a rise, and the pipette isn't driven into its cell.
   claim if Int(old @stage) >= Int(Stage.hunt) { @landmarks.baseline == old @landmarks.baseline }
   claim if Int(@stage) > Int(Stage.hunt) { @depth == old @depth }
@@ -210,6 +223,7 @@ fn Attempt.pass_stage(edit self) {
   evidence = streak.evidence.last_items(@stage.pulses_needed)
   resistances = evidence.map(estimate => estimate.resistance)
   spec pulses = @seen[@seen.size - evidence.size..@seen.size]
+  prove evidence == history.estimates(pulses)
   prove resistances == history.resistances(pulses)
   resistance = quality.median(resistances)
   prove if @stage is :descent { history.is_baseline(pulses, @plan.start_depth, resistance) }

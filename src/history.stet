@@ -53,6 +53,15 @@ pub spec fn resistances(pulses: [Observation]) -> [Int] {
   pulses.map(pulse => if pulse.reading is :clean(estimate) { estimate.resistance } else { 0 })
 }
 
+// Claims only use this and `resistances` on pulses that are known to be clean.
+pub spec fn estimates(pulses: [Observation]) -> [Estimate] {
+  pulses.map(pulse => if pulse.reading is :clean(estimate) {
+    estimate
+  } else {
+    Estimate { resistance: 0 }
+  })
+}
+
 // The resistance that this stage measures, or 0 if it measures none.
 pub spec fn landmark(landmarks: Landmarks, stage: Stage) -> Int {
   match stage {

@@ -1,5 +1,5 @@
 // Sums up a recording from the pulses that were taken once the cell was open.
-import ./history
+import ./history { is_median }
 import ./reading { Estimate, Membrane }
 import ./stages { Landmarks }
 import ./units { Femtofarads, Kilohms, Picoamps, megohm }
@@ -18,6 +18,8 @@ pub type Grade = good | fair | poor
 
 // Each number is a median, so one odd pulse can't move it. Every pulse has to show the cell.
 pub fn Report.new(landmarks: Landmarks, cancelled: Femtofarads, pulses: [Estimate]) -> Report {
+  claim sums_up(result, pulses)
+
   membranes = pulses.map(pulse => pulse.membrane else panic("every assessed pulse shows the cell"))
   Report {
     pipette: landmarks.bath,
@@ -33,10 +35,21 @@ pub fn Report.new(landmarks: Landmarks, cancelled: Femtofarads, pulses: [Estimat
   }
 }
 
+pub spec fn sums_up(report: Report, pulses: [Estimate]) -> Bool {
+  is_median(pulses.map(pulse => pulse.membrane?.access else 0), report.membrane.access)
+    and is_median(pulses.map(pulse => pulse.membrane?.input else 0), report.membrane.input)
+    and is_median(
+      pulses.map(pulse => pulse.membrane?.capacitance else 0),
+      report.membrane.capacitance,
+    )
+    and is_median(pulses.map(pulse => pulse.holding_current), report.holding_current)
+    and is_median(pulses.map(pulse => pulse.noise_femtoamps), report.noise_femtoamps)
+}
+
 pub fn median(values: [Int]) -> Int {
   require values.size > 0
 
-  claim history.is_median(values, result)
+  claim is_median(values, result)
 
   values.sorted()[values.size / 2]
 }

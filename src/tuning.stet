@@ -20,6 +20,17 @@ pub const max_offset_microvolts = 200_000
 const max_compensation_femtofarads = 30_000
 
 pub fn retune(dials: Dials, stage: Stage, reading: Reading) -> Dials {
+  // Zeroing or cancelling at any other time would take away some of the cell's own current.
+  claim if stage is not :bath { result.offset == dials.offset }
+  claim if stage is not :bath | :cancel { result.compensation == dials.compensation }
+
+  // The holding voltage comes on as the seal reaches 100 MΩ, and stays on.
+  claim if stage is :seal and reading is :clean(found) and found.resistance >= 100_000 {
+    result.holding == -70_000
+  } else {
+    result.holding == dials.holding
+  }
+
   estimate = match reading {
     :clean(found) => found
     :clipped => return Dials { ..dials, range: :wide }
