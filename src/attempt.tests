@@ -139,6 +139,13 @@ test "a stalled seal gets suction, which stops for a clipped pulse or a gigaseal
   expect attempt.pressure() == 0
 }
 
+test "a seal's first growth is measured from the contact" {
+  var attempt = attempt_at(:seal)
+  (resistance, pressure) = each((7149, -10), (7150, 0))
+  attempt.see(50, clean(resistance))
+  expect attempt.pressure() == pressure
+}
+
 test "a membrane that holds gets seven bursts of 0.4 s, 2 s apart" {
   var attempt = attempt_at(:opening), pressures = List<Millibars>()
   while attempt.outcome is none {

@@ -43,6 +43,11 @@ test "a seal too tight to measure reads as a very high one" (seed: u16) {
     > 15_000_000
 }
 
+test "a resistance above 50 GΩ reads as 50 GΩ" {
+  expect estimate_of(Circuit { leak: 100.0, noise: 0.1 }, Dials { range: :narrow }, 1).resistance
+    == 50_000_000
+}
+
 test "an open cell's numbers don't depend on the pipette's capacitance" (
   access: AccessMegohms,
   input: InputMegohms,
@@ -83,5 +88,5 @@ test "a spark that doesn't clip makes the pulse unreadable" {
 }
 
 test "a current that flows against the pulse isn't a seal" {
-  expect reading_of(Circuit { leak: -0.5 }, Dials { range: :narrow }, 1) is :unreadable
+  expect reading_of(Circuit { leak: each(-0.5, -5.0) }, Dials { range: :narrow }, 1) is :unreadable
 }

@@ -34,3 +34,14 @@ test "the holding voltage comes on once the seal reaches 100 MΩ" {
   expect retune(Dials {}, :seal, clean(100_000)).holding == -70_000
   expect retune(Dials {}, :hunt, clean(100_000)).holding == 0
 }
+
+fn range_after(range: Range, peak_current: units.Picoamps) -> Range {
+  retune(Dials { range }, :hunt, :clean(Estimate { resistance: 5000, peak_current })).range
+}
+
+test range_after {
+  :wide, 699   => :narrow
+  :wide, 700   => :wide
+  :narrow, 899 => :narrow
+  :narrow, 900 => :wide
+}
