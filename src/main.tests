@@ -83,6 +83,28 @@ test "--csv prints a row for each pulse, and moves the story to standard error" 
   })
 }
 
+test "attempts differ, and one patched cell among them is a success" with scenarios {
+  with_tool(() => {
+    result = run_command("-n 4 --seed 2")
+    pipettes = result.stdout.lines().filter(line => line.contains(" s  pipette is "))
+    expect pipettes.size > 1 and Set.of(pipettes).size == pipettes.size
+    expect result.stdout.contains("Abandoned after") and result.stdout.contains("Patched in")
+    expect result.exit_code == 0
+  })
+}
+
+test "the story and --timing count the same pulses as --csv prints" with scenarios {
+  with_tool(() => {
+    result = run_command("--trouble sparks --csv --timing")
+    taken = result.stdout.lines().size - 1
+    clipped = result.stdout.count(",clipped,")
+    unreadable = result.stdout.count(",unreadable,")
+    expect clipped > 0 and unreadable > 0
+    expect result.stderr.contains(" {taken} taken, {clipped} clipped, {unreadable} unreadable\n")
+    expect result.stderr.contains("\n{taken} pulses took ")
+  })
+}
+
 test "a wrong option moves nothing" with scenarios {
   with_tool(() => {
     message = "autopatch: --start-depth is beyond --depth-limit (see --help)\n"
