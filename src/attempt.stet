@@ -66,6 +66,12 @@ pub spec fn Attempt.has_contact(self) -> Bool {
   history.shows_contact(@seen, @plan.start_depth, @depth, @landmarks.baseline)
 }
 
+// These pulses end with all the evidence that its stage needs.
+pub spec fn Attempt.is_passed_by(self, seen: [Observation]) -> Bool {
+  is_in_place = @stage is not :descent or @depth == @plan.start_depth
+  is_in_place and is_run(seen, seen.size, pulses_to_pass(@stage), @stage, @depth, @landmarks)
+}
+
 // The latest pulses in a row that had the same verdict. If that's `supports`, it keeps their
 // numbers.
 type Streak { verdict: Verdict? = none, size: Size = 0, evidence: List<Estimate> = [] }
@@ -83,7 +89,11 @@ pub spec fn Attempt.most_pulses_left(self) -> Int {
   stages_and_moves_left * (minute + 1) + max(minute - @waited, 0) + 1
 }
 
-pub fn Attempt.new(plan: Plan) -> Attempt { Attempt { plan } }
+pub fn Attempt.new(plan: Plan) -> Attempt {
+  claim result.stage is :bath and result.depth < 0 and result.outcome is none
+
+  Attempt { plan }
+}
 
 // Suction is only for a pipette whose latest pulse was clean, and showed that more is needed.
 pub fn Attempt.pressure(self) -> Millibars {
@@ -129,15 +139,7 @@ pub fn Attempt.observe(edit self, reading: Reading) {
 
   // **Clipped pulses aren't evidence.** A stage is passed, or a report made, exactly when enough of
   // its own pulses in a row have been clean and shown what it seeks. No stage is skipped.
-  claim (@stage != old @stage or @outcome is some(:patched(_)))
-    == (is_run(
-      @seen,
-      @seen.size,
-      pulses_to_pass(old @stage),
-      old @stage,
-      old @depth,
-      old @landmarks,
-    ) and not (old @stage is :descent and old @depth != @plan.start_depth))
+  claim (@stage != old @stage or @outcome is some(:patched(_))) == (old self).is_passed_by(@seen)
   claim @stage == old @stage or Int(@stage) == Int(old @stage) + 1
   claim if @outcome is some(:patched(_)) { old @stage is :assessment }
 
