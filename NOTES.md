@@ -7,6 +7,8 @@
 - **Can a clog pass for contact?** Yes. Resistance alone can't tell a cell from debris that stays on
   the tip. A rise to more than twice the baseline is taken as a clog. A smaller one that lasts gets
   suction, and the attempt is then abandoned because no seal forms.
+- **Should a cell that falls off while it's being sealed end the attempt at once?** Today it looks
+  like a stalled seal, so the bare tip gets up to 60 mbar of suction until that stage's 60 s are up.
 
 ## Rules that must always hold
 1. There is no suction until a sustained rise in resistance has shown contact.
@@ -27,10 +29,12 @@
 - The hunt steps on after 5 pulses at one depth, if the latest is clean and shows no rise.
 - A seal that grew by less than 30% in 2 s gets 10 mbar more suction, up to 60. The pipette is held at
   -70 mV from 100 MΩ on.
-- The opening has seven bursts of 0.4 s, 2 s apart, from 100 to 340 mbar. A burst stops at the first
-  sign of a cell.
-- A cell that opens before the gigaseal is abandoned. One that opens by itself afterwards is kept.
-- A seal is lost when it falls below 500 MΩ with no cell's capacitance behind it.
+- The opening has seven bursts of 0.4 s, 2 s apart, from 100 to 340 mbar. They start after one pulse
+  without suction. A burst stops at the first sign of a cell.
+- A cell that opens before the gigaseal has held for its 25 pulses is abandoned. One that opens by
+  itself afterwards is kept.
+- A gigaseal is lost when it falls below 500 MΩ with no cell's capacitance behind it.
+- A tip that breaks once it's held at -70 mV can saturate the amplifier, and is then reported as clipping.
 - A report's grade is the worse of two. Access is good up to 25 MΩ and fair up to 40, and the holding
   current is good up to 100 pA and fair up to 300. A poor cell still counts as patched.
 - A report's seal is the one with which that stage was passed. Its input resistance includes the

@@ -50,46 +50,61 @@ There are 25 test pulses a second, each of 10 mV. A stage is passed only by clea
 
 | Stage | What it does | Passed by |
 |-|-|-|
-| bath | Zeroes the electrode and cancels the pipette's capacitance, at 200 mbar | 25 pulses of 3 to 9 MΩ, with both cancelled |
+| bath | Zeroes the electrode and cancels the pipette's capacitance, at 200 mbar | 25 pulses of 3 to 9 MΩ, with at most 10 pA and 0.3 pF left |
 | descent | Goes down to the start depth, at 800 mbar | 25 pulses there, from 80% to 115% of the bath's resistance |
 | hunt | Steps down 1 µm at a time at 30 mbar, and stands still for a rise | 25 pulses from 110% to 200% of the descent's baseline |
-| seal | Waits while the seal grows, and sucks harder when it stalls | 25 pulses of 1 GΩ or more |
-| cancel | Trims the cancellation | 10 pulses with at most 0.1 pF left |
+| seal | Waits while the seal grows, and sucks harder when it stalls | 25 pulses of 1 GΩ or more, with no open cell |
+| cancel | Trims the cancellation | 10 pulses with at most 0.1 pF left, and 500 MΩ or more or an open cell |
 | opening | Gives ever stronger bursts of suction | 10 pulses that charge a cell of 5 pF or more |
 | assessment | Measures the cell | 25 more of those |
 
 ## What's proved
 
-These hold whatever the amplifier records. They're about the commands that the rig is given, and take
-it that the positioner and the valve obey them.
+These hold whatever the amplifier records.
 
-- There's no suction until 25 clean pulses in a row of the hunt have each read at least 10% above the
-  baseline, all at the depth where the pipette still is. The hunt never steps on from such a pulse, and
-  its steps are 1 µm.
-- The baseline is the median of 25 clean pulses in a row at the start depth, which came before that
-  rise. It never changes afterwards.
-- Until contact, the pressure is the table's. After it there's never a jet, and suction is at most
-  60 mbar to seal and 340 to open. There's none in other stages, or after a pulse that shows an open cell.
-- The pipette moves sideways only while it's above the tissue.
-- The pipette is never sent beyond the depth limit that the user gave, nor any deeper once it has made contact.
-- A pulse counts as clipped exactly when one of its samples is at the converter's limit. After a pulse
-  that isn't clean, the next is made at the same depth and without suction.
-- No stage is skipped. Each is passed exactly when the table above says, by clean pulses in a row that
-  were all taken in that stage and at one depth.
-- An attempt makes a limited number of pulses. When it ends, with a report or a reason, the pipette
-  is out of the tissue and the pressure is off.
-- Reading a pulse and deciding what to do about it always end, and never crash. Reading one never
-  allocates memory.
+- **Contact.** There's no suction until 25 clean pulses in a row of the hunt have each read at least
+  10% above the baseline, all at the depth where the pipette still is. The hunt never steps on from
+  such a pulse, and its steps are 1 µm.
+- **The baseline** is the median of 25 clean pulses in a row at the start depth, which came before
+  that rise. It never changes afterwards.
+- **Movement.** The pipette moves sideways only while it's above the tissue. It's never sent beyond
+  the depth limit that the user gave, and from contact until it's withdrawn it doesn't move at all.
+- **Pressure.** Until contact, each pulse is made at the table's pressure. After it there's never a
+  jet, and suction is at most 60 mbar to seal and 340 to open. There's none in other stages, or
+  straight after a pulse that shows an open cell.
+- **Clipping.** A pulse counts as clipped exactly when one of its samples is at the converter's
+  limit. After a pulse that isn't clean, the next is made at the same depth and without suction.
+- **Stages.** None is skipped. Unless the attempt has been abandoned, each is passed exactly when the
+  table says, by clean pulses in a row that were all taken in that stage and at one depth.
+- **A report** has the medians of the assessment's 25 pulses, which were made at -70 mV. Its pipette
+  and its seal are the medians of the pulses that passed those stages. The electrode is zeroed only
+  in the bath, and the cancellation changes only there and in the cancel stage.
+- **The ending.** An attempt makes a limited number of pulses. When it ends, with a report or a
+  reason, the pressure goes off and then the pipette comes out of the tissue.
+- **Each pulse** is read and acted on before the next is asked for. That always ends, and never
+  crashes. Reading one takes at most 50,000 of the compiler's steps, and never allocates memory.
+
+The proofs stop here:
+
+- They're about the commands that the rig is given, and take it that the rig obeys them.
+- They're about the numbers that the fit reads from each sweep. That those are right is only tested.
+- They start from the options as they were parsed, and end before anything is printed.
+- They don't say that a rise is a cell. A clog can pass for one (see NOTES.md).
 
 ## What's only tested
 
-- That cells do get patched, and that each trouble gets its own reason.
+- That cells do get patched, and that an abandoned attempt gives the right reason. Whole attempts
+  reach each of the twelve reasons, and keep a cell that opens by itself behind a gigaseal. Some of
+  these need faults that `--trouble` doesn't offer, which src/mishaps.tests adds to the simulator.
+- When to step, suck harder or give up: the times and the rules for them in NOTES.md.
 - The fit. It's compared with a plain least-squares fit of every sample, and reports are compared with
   the simulated cell: access is within 4% and capacitance within 6%.
-- The deadline. The next pulse comes 19.5 ms after a sweep ends, and fitting and deciding took about
-  1 µs on average on one x86-64 server. A script checks the mean, and `--timing` counts late pulses.
+- The grades, and all that's printed.
+- The deadline in real time. The next pulse comes 19.5 ms after a sweep ends, and fitting and deciding
+  took about 1 µs on average on one x86-64 server. A script checks the mean, and `--timing` counts
+  late pulses.
 - That the rest doesn't crash: the simulator, the printing and the counting of pulses. Their
-  arithmetic is checked as they run.
+  arithmetic is checked as they run, and a crash there wouldn't withdraw the pipette.
 
 The simulator's numbers are plausible, but none of this has been tried on a real rig or recording.
 
@@ -97,4 +112,5 @@ The simulator's numbers are plausible, but none of this has been tried on a real
 
 src/driver.stet runs an attempt on the ports in src/rig.stet and src/amplifier.stet, which
 src/simulator/ provides. It turns each sweep into a reading (src/decay.stet, src/reading.stet), and
-src/attempt.stet decides what to do by the rules in src/stages.stet.
+src/attempt.stet decides what to do by the rules in src/stages.stet. The claims are worded in the
+terms of src/history.stet, which has its own copy of the stages' numbers.
