@@ -131,7 +131,7 @@ pub fn Attempt.observe(edit self, reading: Reading) {
   require @outcome is none
   proved require @seen.size < Attempt.new(@plan).most_pulses_left()
 
-  claim @plan == old @plan
+  claim @plan == old @plan and @dials == tuning.retune(old @dials, old @stage, reading)
   claim @seen == old @seen + [Observation { stage: old @stage, depth: old @depth, reading }]
   claim @most_pulses_left() < (old self).most_pulses_left()
   claim terminates
