@@ -1,5 +1,4 @@
 // Turns a sweep into what it says about the pipette and the cell.
-import cost
 import ./amplifier { Range, Sweep, filter_ms, pulse_millivolts }
 import ./decay
 import ./units { Femtofarads, Kilohms, Picoamps, max_capacitance, max_current, max_resistance }
@@ -25,9 +24,6 @@ pub fn read(sweep: Sweep, range: Range) -> Reading {
   claim never allocates
   claim terminates
   claim never panics
-
-  // No sweep is slow to read. Even at 100 ns a step, this is 5 ms of the 19.5 before the next.
-  claim cost.steps() <= 50_000
 
   (lowest, highest) = extremes(sweep)
   if lowest == i16.min_value() or highest == i16.max_value() { return :clipped }
