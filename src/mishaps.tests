@@ -19,6 +19,7 @@ type Mishap =
   | cell_closes     // it heals over the tip
   | cell_falls_off  // the tip is left bare
   | tip_breaks
+  | loose_debris    // it sits on the tip for 1.2 s, and then brushes it once a second
   | amplifier_dies  // it records a flat line
   | ticking         // a small spark bends every sweep
   | flicker         // a large spark clips every tenth sweep
@@ -64,6 +65,7 @@ FaultyRig is Amplifier {
           circuit.leak = @preparation.pipette
         }
         :tip_breaks => circuit.leak = 0.002
+        :loose_debris => if since < 30 or since % 25 < 5 { circuit.leak *= 1.3 }
         :amplifier_dies => return [i16(0); sweep_samples]
         :ticking => spark = Spark { at: 600, size: 500.0 }
         :flicker => if since % 10 == 0 { spark = Spark { at: 600, size: 50_000.0 } }
@@ -105,6 +107,18 @@ fn Run.expect_abandoned_in_a_second(self, reason: Reason) {
   expect @outcome == :abandoned(reason)
   expect @pulses.size == 25 + Int(@pulses[0].reading is :clipped)
   expect @stops_sucking() and @pulses.all(pulse => pulse.depth == @pulses[0].depth)
+}
+
+test "debris that passes for contact and then comes off gets no suction" {
+  run = strike(1, :loose_debris, :hunt, 0)
+  expect run.pulses.any(pulse => pulse.stage is :seal) and not run.preparation.is_touching_cell()
+  expect run.pulses.count(pulse => pulse.pressure < 0) == 0
+  expect run.outcome == :abandoned(:no_seal)
+}
+
+test "suction doesn't begin on a tip that lost its cell, or broke, just after contact" {
+  run = strike(1, each(:cell_falls_off, Mishap.tip_breaks), :seal, 0)
+  expect run.pulses.count(pulse => pulse.pressure < 0) == 0
 }
 
 test "a cell that opens before the gigaseal is abandoned" (seed: u16, percent: Percent) {
