@@ -149,6 +149,16 @@ pub fn Attempt.observe(edit self, reading: Reading) {
   // Nor does it suck on a cell that it can see is open.
   claim if reading is :clean(estimate) and history.has_cell(estimate) { @pressure() >= 0 }
 
+  // **No suction on a bare tip.** A contact that was once made isn't enough. To be sealed it has to
+  // have lasted through the latest second, and to be opened its seal has to be tight still.
+  claim if @pressure() < 0 {
+    if @stage is :seal {
+      history.keeps_contact(@seen, 25, @landmarks.baseline)
+    } else {
+      reading is :clean(estimate) and estimate.resistance >= 500_000
+    }
+  }
+
   // The hunt stands still for a rise, and otherwise takes one small step at a time.
   claim if old @stage is :hunt and @depth != old @depth {
     @depth == old @depth + 1

@@ -30,6 +30,13 @@ pub spec fn is_rise(pulse: Observation, depth: Int, baseline: Int) -> Bool {
     and 10 * estimate.resistance >= 11 * baseline
 }
 
+// None of the last `count` pulses has fallen back to within a twentieth of the baseline.
+pub spec fn keeps_contact(seen: [Observation], count: Int, baseline: Int) -> Bool {
+  0 <= count <= seen.size and every at in seen.size - count..seen.size {
+    if seen[at].reading is :clean(estimate) { 20 * estimate.resistance >= 21 * baseline }
+  }
+}
+
 // Among the first `count` pulses are 25 clean ones in a row at the start depth, with this median.
 pub spec fn has_baseline(seen: [Observation], count: Int, start_depth: Int, baseline: Int) -> Bool {
   count <= seen.size
