@@ -3,15 +3,13 @@
 ## Open questions
 - **What is a "sustained rise"?** The spec gives no numbers. Here it is 25 clean test pulses in a
   row (one second), each at least 10% above the baseline that was measured in the tissue, with the
-  pipette standing still.
+  pipette standing still. The contact is lost if it then falls to less than 5% above the baseline.
 - **Can a clog pass for contact?** Yes. Resistance alone can't tell a cell from debris that stays on
   the tip. A rise to more than twice the baseline is taken as a clog. A smaller one that lasts gets
   suction, and the attempt is then abandoned because no seal forms.
-- **Should a cell that falls off while it's being sealed end the attempt at once?** Today it looks
-  like a stalled seal, so the bare tip gets up to 60 mbar of suction until that stage's 60 s are up.
 
 ## Rules that must always hold
-1. There is no suction until a sustained rise in resistance has shown contact.
+1. There is no suction until a sustained rise in resistance has shown contact, or once that's lost.
 2. The pipette never moves sideways inside tissue.
 3. The pipette never goes beyond its depth limit.
 4. A clipped test pulse never counts as evidence for moving to the next stage.
@@ -29,6 +27,8 @@
 - The hunt steps on after 5 pulses at one depth, if the latest is clean and shows no rise.
 - A seal that grew by less than 30% in 2 s gets 10 mbar more suction, up to 60. The pipette is held at
   -70 mV from 100 MΩ on.
+- A lost contact stops the suction at once. If it comes back before the attempt is abandoned, the
+  sealing starts again with 2 s of no suction.
 - The opening has seven bursts of 0.4 s, 2 s apart, from 100 to 340 mbar. They start after one pulse
   without suction. A burst stops at the first sign of a cell.
 - A cell that opens before the gigaseal has held for its 25 pulses is abandoned. One that opens by

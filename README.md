@@ -65,6 +65,8 @@ These hold whatever the amplifier records.
 - **Contact.** There's no suction until 25 clean pulses in a row of the hunt have each read at least
   10% above the baseline, all at the depth where the pipette still is. The hunt never steps on from
   such a pulse, and its steps are 1 µm.
+- **A lost cell.** There's no suction to seal if any of the latest 25 pulses read less than 5% above
+  the baseline, and none to open unless the latest read 500 MΩ or more.
 - **The baseline** is the median of 25 clean pulses in a row at the start depth, which came before
   that rise. It never changes afterwards.
 - **Movement.** The pipette moves sideways only while it's above the tissue. It's never sent beyond
@@ -94,7 +96,7 @@ The proofs stop here:
 ## What's only tested
 
 - That cells do get patched, and that an abandoned attempt gives the right reason. Whole attempts
-  reach each of the twelve reasons, and keep a cell that opens by itself behind a gigaseal. Some of
+  reach each of the thirteen reasons, and keep a cell that opens by itself behind a gigaseal. Some of
   these need faults that `--trouble` doesn't offer, which src/mishaps.tests adds to the simulator.
 - When to step, suck harder or give up: the times and the rules for them in NOTES.md.
 - The fit. It's compared with a plain least-squares fit of every sample, and reports are compared with

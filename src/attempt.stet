@@ -38,6 +38,12 @@ pub type Attempt {
     has_baseline(@seen, @seen.size - @supporting(), @plan.start_depth, @landmarks.baseline)
   }
   claim if Int(@stage) > Int(Stage.hunt) { @has_contact() }
+  claim if @stage is :seal {
+    history.keeps_contact(@seen, @sealing.fewest_pulses(), @landmarks.baseline)
+  }
+
+  // So a gigaseal is never taken for a bare tip.
+  claim @landmarks.bath <= 9000 and @landmarks.baseline <= 10_350
 
   // A report says that its cell was held at -70 mV.
   claim if Int(@stage) > Int(Stage.seal) or (@stage is :seal and @supporting() > 0) {
@@ -196,7 +202,11 @@ pub fn Attempt.observe(edit self, reading: Reading) {
   match verdict {
     :supports => @act_on_support()
     :undecided => @keep_trying(reading)
-    :against(reason) => if @streak.size >= pulses_to_give_up { @outcome = :abandoned(reason) }
+    :against(reason) => {
+      // Or brief rises on a bare tip would add up to a stalled seal, and be sucked on.
+      if reason is :contact_lost | :tip_broken { @sealing = Sealing.new(@landmarks.contact) }
+      if @streak.size >= pulses_to_give_up { @outcome = :abandoned(reason) }
+    }
   }
 
   if @outcome is none and @waited >= @stage.patience_seconds * pulses_per_second {
@@ -215,6 +225,10 @@ fn Attempt.act_on_support(edit self) {
 }
 
 fn Attempt.keep_trying(edit self, reading: Reading) {
+  proved require if @stage is :seal {
+    history.keeps_contact(@seen, @sealing.fewest_pulses() + 1, @landmarks.baseline)
+  }
+
   if @stage is :seal and reading is :clean(estimate) { @sealing.observe(estimate.resistance) }
 
   // This doesn't wait for several quiet pulses in a row, which a rise at the threshold never gives.

@@ -139,6 +139,19 @@ test "a stalled seal gets suction, which stops for a clipped pulse or a gigaseal
   expect attempt.pressure() == 0
 }
 
+test "a contact that comes back has to last for 2 s before it gets suction again" {
+  var attempt = attempt_at(:seal)
+  attempt.see(149, clean(5600))
+  expect attempt.pressure() == -20
+  attempt.observe(clean(each(3999, 5249)))
+  for _ in 0..50 {
+    expect attempt.pressure() == 0
+    attempt.observe(clean(5600))
+  }
+
+  expect attempt.pressure() == -10
+}
+
 test "a seal's first growth is measured from the contact" {
   var attempt = attempt_at(:seal)
   (resistance, pressure) = each((7149, -10), (7150, 0))

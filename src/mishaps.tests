@@ -121,6 +121,14 @@ test "suction doesn't begin on a tip that lost its cell, or broke, just after co
   expect run.pulses.count(pulse => pulse.pressure < 0) == 0
 }
 
+test "a cell that falls off while it's being sealed is abandoned" (seed: u16, percent: Percent) {
+  strike(seed, :cell_falls_off, :seal, percent).expect_abandoned_in_a_second(:contact_lost)
+}
+
+test "a tip that breaks early in the seal is abandoned" {
+  strike(1, :tip_breaks, :seal, each(0, 50)).expect_abandoned_in_a_second(:tip_broken)
+}
+
 test "a cell that opens before the gigaseal is abandoned" (seed: u16, percent: Percent) {
   strike(seed, :cell_opens, :seal, percent).expect_abandoned_in_a_second(:opened_early)
 }

@@ -20,6 +20,7 @@ pub table Reason | message: Str {
   tip_blocked    | "the tip was blocked before it left the bath"
   tip_clogged    | "the tip clogged in the tissue"
   no_cell        | "no cell was found within the depth limit"
+  contact_lost   | "the contact was lost before it sealed"
   no_seal        | "no gigaseal formed"
   opened_early   | "the membrane opened before the seal was tight"
   seal_lost      | "the seal was lost"
@@ -43,10 +44,12 @@ pub data Landmarks {
 const min_pipette = 3 * megohm
 const max_pipette = 9 * megohm
 
-// These are percentages of the resistance that the stage before ended with.
+// These are percentages of the bath's resistance in the descent, and of the baseline after it. A
+// contact is lost well below where it's made, so that noise at the threshold can't lose it.
 const broken_below = 80
 const clogged_in_descent_above = 115
 const contact_from = 110
+const contact_lost_below = 105
 const clogged_in_hunt_above = 200
 
 // How nearly the pipette has to be cancelled. The bath is measured on the noisier range.
@@ -68,7 +71,7 @@ pub fn judge(stage: Stage, landmarks: Landmarks, reading: Reading) -> Verdict {
     :bath => judge_bath(estimate)
     :descent => judge_descent(estimate.resistance, landmarks.bath)
     :hunt => judge_hunt(estimate.resistance, landmarks.baseline)
-    :seal => judge_seal(estimate)
+    :seal => judge_seal(estimate, landmarks.baseline)
     :cancel => judge_cancel(estimate)
     :opening => judge_opening(estimate)
     :assessment => if shows_cell(estimate) { :supports } else { :against(:cell_lost) }
@@ -95,7 +98,9 @@ fn judge_hunt(resistance: Kilohms, baseline: Kilohms) -> Verdict {
   if resistance * 100 >= baseline * contact_from { :supports } else { :undecided }
 }
 
-fn judge_seal(estimate: Estimate) -> Verdict {
+fn judge_seal(estimate: Estimate, baseline: Kilohms) -> Verdict {
+  if estimate.resistance * 100 < baseline * broken_below { return :against(:tip_broken) }
+  if estimate.resistance * 100 < baseline * contact_lost_below { return :against(:contact_lost) }
   if shows_cell(estimate) { return :against(:opened_early) }
   if estimate.resistance >= gigohm { :supports } else { :undecided }
 }

@@ -18,6 +18,10 @@ test verdict {
   :hunt, clean(6600)                => :supports
   :hunt, clean(12_000)              => :supports
   :hunt, clean(12_001)              => :against(:tip_clogged)
+  :seal, clean(4799)                => :against(:tip_broken)
+  :seal, clean(4800)                => :against(:contact_lost)
+  :seal, clean(6299)                => :against(:contact_lost)
+  :seal, clean(6300)                => :undecided
   :seal, clean(999_999)             => :undecided
   :seal, clean(1_000_000)           => :supports
   :seal, :clean(healthy_cell)       => :against(:opened_early)

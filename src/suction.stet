@@ -21,7 +21,12 @@ const max_sealing_strength = 60
 
 pub fn Sealing.new(contact: Kilohms) -> Sealing { Sealing { reviewed_at: contact } }
 
-// Takes the resistance of each clean pulse.
+// It has observed at least this many.
+pub spec fn Sealing.fewest_pulses(self) -> Int {
+  if @strength > 0 { review_pulses } else { @pulses_since_review }
+}
+
+// Takes the resistance of each clean pulse that shows contact, but no gigaseal yet.
 pub fn Sealing.observe(edit self, resistance: Kilohms) {
   @pulses_since_review += 1
   if @pulses_since_review < review_pulses { return }
