@@ -84,7 +84,7 @@ These hold whatever the amplifier records.
 - **The ending.** An attempt makes a limited number of pulses. When it ends, with a report or a
   reason, the pressure goes off and then the pipette comes out of the tissue.
 - **Each pulse** is read and acted on before the next is asked for. That always ends, and never
-  crashes. Reading one never allocates memory.
+  crashes. Reading one never allocates memory, and timing it changes neither its dials nor its sweep.
 
 The proofs stop here:
 

@@ -20,6 +20,11 @@ pub fn Stopwatch.new() -> Stopwatch { Stopwatch {} }
 // Wraps another amplifier.
 pub Stopwatch is Amplifier {
   fn test_pulse(edit self, dials: Dials) -> Sweep {
+    // The driver's claims end here, so they'd miss a clipped sweep that was changed on its way.
+    claim before Amplifier.test_pulse(passed) { passed == dials }
+    claim Amplifier.test_pulse.calls.size == 1
+    claim last Amplifier.test_pulse(_) returned made and made == result
+
     @stop()
     sweep = Amplifier.test_pulse(dials)
     @started = Clock.monotonic()
