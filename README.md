@@ -83,6 +83,9 @@ These hold whatever the amplifier records.
   in the bath, and the cancellation changes only there and in the cancel stage.
 - **The ending.** An attempt makes a limited number of pulses. When it ends, with a report or a
   reason, the pressure goes off and then the pipette comes out of the tissue.
+- **Giving up.** "No cell" is said only at the depth limit, and a stage times out only after its whole
+  time in NOTES.md. Any other reason needs a second at a standstill, and a latest pulse that doesn't
+  count towards the stage.
 - **Each pulse** is read and acted on before the next is asked for. That always ends, and never
   crashes. Reading one never allocates memory, and timing it changes neither its dials nor its sweep.
 
@@ -98,7 +101,7 @@ The proofs stop here:
 - That cells do get patched, and that an abandoned attempt gives the right reason. Whole attempts
   reach each of the thirteen reasons, and keep a cell that opens by itself behind a gigaseal. Some of
   these need faults that `--trouble` doesn't offer, which src/mishaps.tests adds to the simulator.
-- When to step, suck harder or give up: the times and the rules for them in NOTES.md.
+- When to step or suck harder, and exactly when to give up: the rules for them in NOTES.md.
 - The fit. It's compared with a plain least-squares fit of every sample, and reports are compared with
   the simulated cell: access is within 4% and capacitance within 6%.
 - The grades, and all that's printed.

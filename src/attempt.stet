@@ -34,6 +34,7 @@ pub type Attempt {
   claim @depth <= @plan.depth_limit
   claim if @stage is :bath | :descent { @depth <= @plan.start_depth }
   claim every pulse in @seen { Int(pulse.stage) <= Int(@stage) and pulse.depth <= @depth }
+  claim history.has_stood(@seen, @waited, @stage, @depth)
   claim if @stage is :hunt {
     has_baseline(@seen, @seen.size - @supporting(), @plan.start_depth, @landmarks.baseline)
   }
@@ -148,6 +149,18 @@ pub fn Attempt.observe(edit self, reading: Reading) {
   claim (@stage != old @stage or @outcome is some(:patched(_))) == (old self).is_passed_by(@seen)
   claim @stage == old @stage or Int(@stage) == Int(old @stage) + 1
   claim if @outcome is some(:patched(_)) { old @stage is :assessment }
+
+  // **No pipette is given up early.**
+  claim if @outcome is some(:abandoned(reason)) {
+    match reason {
+      :no_cell => @stage is :hunt and @depth == @plan.depth_limit
+      :no_seal => history.has_stood(@seen, 60 * 25, :seal, @depth)
+      :membrane_held => history.has_stood(@seen, 14 * 25, :opening, @depth)
+      :unsteady => history.has_stood(@seen, 30 * 25, @stage, @depth)
+      else => history.has_stood(@seen, 25, @stage, @depth)
+        and not is_evidence(@seen[@seen.size - 1], @stage, @depth, @landmarks)
+    }
+  }
 
   // While it can't see, the pipette neither moves nor sucks.
   claim if reading is not :clean(_) { @depth == old @depth and @pressure() >= 0 }

@@ -84,6 +84,13 @@ pub spec fn pulses_to_pass(stage: Stage) -> Int {
   if stage is :cancel | :opening { 10 } else { 25 }
 }
 
+// The last `count` pulses were all taken in this stage at this depth.
+pub spec fn has_stood(seen: [Observation], count: Int, stage: Stage, depth: Int) -> Bool {
+  0 <= count <= seen.size and every at in seen.size - count..seen.size {
+    seen[at].stage == stage and seen[at].depth == depth
+  }
+}
+
 // The `count` pulses before `end` were all taken in this stage at this depth, and all support it.
 pub spec fn is_run(
   seen: [Observation],
