@@ -6,7 +6,14 @@
   pipette standing still. The contact is lost if it then falls to less than 5% above the baseline.
 - **Can a clog pass for contact?** Yes. Resistance alone can't tell a cell from debris that stays on
   the tip. A rise to more than twice the baseline is taken as a clog. A smaller one that lasts gets
-  suction, and the attempt is then abandoned because no seal forms.
+  58 s of suction, and the attempt is then abandoned because no seal forms. The alternative is to
+  back off and see whether the rise goes, or to try a jet first, either of which may lose a real cell.
+- **Should a tip that breaks at -70 mV be reported as broken?** It can saturate the amplifier, and is
+  then reported as clipping. Telling the two apart would mean taking a cell off its holding voltage
+  whenever pulses keep clipping.
+- **Which seal should a report give?** It gives the one with which that stage was passed. The seal
+  goes on tightening, and is typically twice that when the cell opens. The alternative is to measure
+  it again before the last burst.
 
 ## Rules that must always hold
 1. There is no suction until a sustained rise in resistance has shown contact, or once that's lost.
@@ -34,11 +41,12 @@
 - A cell that opens before the gigaseal has held for its 25 pulses is abandoned. One that opens by
   itself afterwards is kept.
 - A gigaseal is lost when it falls below 500 MΩ with no cell's capacitance behind it.
-- A tip that breaks once it's held at -70 mV can saturate the amplifier, and is then reported as clipping.
+- A cell can be read only if its time constant is from about 0.1 to 10 ms. Others are unreadable, such
+  as one of 9 pF behind 10 MΩ.
 - A report's grade is the worse of two. Access is good up to 25 MΩ and fair up to 40, and the holding
   current is good up to 100 pA and fair up to 300. A poor cell still counts as patched.
-- A report's seal is the one with which that stage was passed. Its input resistance includes the
-  seal's leak, as is usual.
+- A report's input resistance includes the seal's leak, as is usual. So it can be nearly 30% below
+  the cell's own.
 - A resistance above 50 GΩ reads as 50 GΩ. Depths can be set from 0 to 20,000 µm, the positioner's
   travel.
 - Each attempt has a new pipette and new tissue. Sites are 50 µm apart on a grid of 20 by 20, which

@@ -42,7 +42,8 @@ Other things to try:
     tmp/autopatch --csv > tmp/pulses.csv               # every pulse, for plotting
     tmp/autopatch --attempts 100 --timing              # how long the fits really take
 
-It exits with 0 if it patched a cell, 1 if every attempt was abandoned, and 2 for a wrong option.
+It exits with 0 if it patched a cell, 1 if every attempt was abandoned, and 2 for a wrong option. If it
+can't write its standard output it exits with 101, or with 141 for a closed pipe.
 
 ## The stages
 
@@ -109,7 +110,8 @@ The proofs stop here:
   took about 1 µs on average on one x86-64 server. A script checks the mean, and `--timing` counts
   late pulses.
 - That the rest doesn't crash: the simulator, the printing and the counting of pulses. Their
-  arithmetic is checked as they run, and a crash there wouldn't withdraw the pipette.
+  arithmetic is checked as they run, and a crash there wouldn't withdraw the pipette. Nor does
+  Ctrl-C or a closed pipe, which ends the simulated rig along with the program.
 
 The simulator's numbers are plausible, but none of this has been tried on a real rig or recording.
 

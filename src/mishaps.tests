@@ -20,6 +20,7 @@ type Mishap =
   | cell_falls_off  // the tip is left bare
   | tip_breaks
   | loose_debris    // it sits on the tip for 1.2 s, and then brushes it once a second
+  | stuck_debris    // it stays on the tip
   | amplifier_dies  // it records a flat line
   | ticking         // a small spark bends every sweep
   | flicker         // a large spark clips every tenth sweep
@@ -66,6 +67,7 @@ FaultyRig is Amplifier {
         }
         :tip_breaks => circuit.leak = 0.002
         :loose_debris => if since < 30 or since % 25 < 5 { circuit.leak *= 1.3 }
+        :stuck_debris => circuit.leak *= 1.3
         :amplifier_dies => return [i16(0); sweep_samples]
         :ticking => spark = Spark { at: 600, size: 500.0 }
         :flicker => if since % 10 == 0 { spark = Spark { at: 600, size: 50_000.0 } }
@@ -116,6 +118,12 @@ test "debris that passes for contact and then comes off gets no suction" {
   expect run.outcome == :abandoned(:no_seal)
 }
 
+// NOTES.md asks the owner about this one.
+test "debris that stays on the tip passes for contact, but never for a seal" {
+  run = strike(1, :stuck_debris, :hunt, 0)
+  expect run.pulses.any(pulse => pulse.pressure < 0) and run.outcome == :abandoned(:no_seal)
+}
+
 test "suction doesn't begin on a tip that lost its cell, or broke, just after contact" {
   run = strike(1, each(:cell_falls_off, Mishap.tip_breaks), :seal, 0)
   expect run.pulses.count(pulse => pulse.pressure < 0) == 0
@@ -163,6 +171,12 @@ test "a cell that falls off a gigaseal isn't taken for one that opened" {
 test "a tip that breaks on the way is abandoned" {
   run = strike(1, :tip_breaks, each(:bath, :descent, Stage.hunt), each(0, 50, 100))
   run.expect_abandoned_in_a_second(:tip_broken)
+}
+
+// NOTES.md asks the owner about this reason.
+test "a tip that breaks at -70 mV gets no more suction, and is abandoned for clipping" {
+  run = strike(1, :tip_breaks, each(:seal, :cancel, :opening, Stage.assessment), 95)
+  expect run.outcome == :abandoned(:clipping) and run.pulses.size == 25 and run.stops_sucking()
 }
 
 test "pulses that can't be fitted end any stage" {
