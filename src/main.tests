@@ -21,7 +21,7 @@ test "an attempt that opens a cell ends with a quality report" with scenarios {
       Patched in 40.00 s. Quality: good
         access            22.9 MΩ (good), of which the pipette is 6.92 MΩ
         holding current   -11 pA at -70 mV (good)
-        seal              1.60 GΩ
+        seal              4.13 GΩ
         input resistance  181 MΩ
         cell capacitance  78.2 pF, after cancelling the pipette's 6.6 pF
         noise             1.0 pA RMS
@@ -32,6 +32,221 @@ test "an attempt that opens a cell ends with a quality report" with scenarios {
     """
   with_tool(() => {
     expect run_command("--trouble ideal --seed 5") == CommandResult { stdout: expected }
+  })
+}
+
+test "a cell that opens at the first burst is reported with the seal that it had by then"
+    with scenarios {
+  expected = """
+    Attempt 1, at x = 0 µm, y = 0 µm
+        1.28 s  pipette is 7.14 MΩ, with 7.2 pF cancelled
+        4.28 s  hunting from 100 µm, with a baseline of 7.14 MΩ
+       14.08 s  contact at 144 µm, where it rose to 7.89 MΩ
+       16.08 s  seal stalled at 8.06 MΩ, so sucking at -10 mbar
+       18.08 s  seal stalled at 8.90 MΩ, so sucking at -20 mbar
+       28.60 s  sealed at 1.17 GΩ
+       29.08 s  trimmed the pipette's cancellation to 7.4 pF
+       29.12 s  burst of suction at -100 mbar
+       29.64 s  the cell is open
+      Patched in 30.64 s. Quality: good
+        access            15.6 MΩ (good), of which the pipette is 7.14 MΩ
+        holding current   -27 pA at -70 mV (good)
+        seal              1.43 GΩ
+        input resistance  260 MΩ
+        cell capacitance  88.5 pF, after cancelling the pipette's 7.4 pF
+        noise             1.1 pA RMS
+        test pulses       766 taken, 0 clipped, 0 unreadable
+
+    Patched 1 of 1.
+
+    """
+  with_tool(() => {
+    expect run_command("--trouble ideal --seed 1") == CommandResult { stdout: expected }
+  })
+}
+
+test "clipped and unreadable pulses don't move the reported seal" with scenarios {
+  expected = """
+    Attempt 1, at x = 0 µm, y = 0 µm
+        1.32 s  pipette is 4.05 MΩ, with 7.8 pF cancelled
+        4.32 s  hunting from 100 µm, with a baseline of 4.05 MΩ
+       11.76 s  contact at 132 µm, where it rose to 4.54 MΩ
+       13.84 s  seal stalled at 4.59 MΩ, so sucking at -10 mbar
+       15.84 s  seal stalled at 4.79 MΩ, so sucking at -20 mbar
+       18.00 s  seal stalled at 5.33 MΩ, so sucking at -30 mbar
+       20.04 s  seal stalled at 6.79 MΩ, so sucking at -40 mbar
+       32.24 s  sealed at 1.10 GΩ
+       32.72 s  trimmed the pipette's cancellation to 8.0 pF
+       32.76 s  burst of suction at -100 mbar
+       34.76 s  burst of suction at -140 mbar
+       36.76 s  burst of suction at -180 mbar
+       38.76 s  burst of suction at -220 mbar
+       39.28 s  the cell is open
+      Patched in 40.28 s. Quality: good
+        access            9.18 MΩ (good), of which the pipette is 4.05 MΩ
+        holding current   -32 pA at -70 mV (good)
+        seal              2.70 GΩ
+        input resistance  334 MΩ
+        cell capacitance  81.0 pF, after cancelling the pipette's 8.0 pF
+        noise             1.1 pA RMS
+        test pulses       1007 taken, 12 clipped, 9 unreadable
+
+    Patched 1 of 1.
+
+    """
+  with_tool(() => {
+    expect run_command("--trouble sparks --seed 23") == CommandResult { stdout: expected }
+  })
+}
+
+test "sparks leave the reported seal close to what it is without them" with scenarios {
+  expected = """
+    Attempt 1, at x = 0 µm, y = 0 µm
+        1.24 s  pipette is 6.92 MΩ, with 6.3 pF cancelled
+        4.36 s  hunting from 100 µm, with a baseline of 6.92 MΩ
+       12.36 s  contact at 135 µm, where it rose to 7.71 MΩ
+       14.44 s  seal stalled at 8.37 MΩ, so sucking at -10 mbar
+       20.84 s  sealed at 1.56 GΩ
+       21.32 s  trimmed the pipette's cancellation to 6.5 pF
+       21.40 s  burst of suction at -100 mbar
+       23.36 s  burst of suction at -140 mbar
+       25.36 s  burst of suction at -180 mbar
+       27.36 s  burst of suction at -220 mbar
+       29.36 s  burst of suction at -260 mbar
+       29.88 s  the cell is open
+      Patched in 31.56 s. Quality: good
+        access            22.9 MΩ (good), of which the pipette is 6.92 MΩ
+        holding current   -11 pA at -70 mV (good)
+        seal              4.15 GΩ
+        input resistance  181 MΩ
+        cell capacitance  78.2 pF, after cancelling the pipette's 6.5 pF
+        noise             1.0 pA RMS
+        test pulses       789 taken, 13 clipped, 11 unreadable
+
+    Patched 1 of 1.
+
+    """
+  with_tool(() => {
+    expect run_command("--trouble sparks --seed 5") == CommandResult { stdout: expected }
+  })
+}
+
+test "a leaky cell's seal is reported without the cell's own leak" with scenarios {
+  expected = """
+    Attempt 1, at x = 0 µm, y = 0 µm
+        1.20 s  pipette is 6.23 MΩ, with 5.6 pF cancelled
+        4.20 s  hunting from 100 µm, with a baseline of 6.23 MΩ
+       19.20 s  contact at 170 µm, where it rose to 6.99 MΩ
+       21.20 s  seal stalled at 7.08 MΩ, so sucking at -10 mbar
+       23.20 s  seal stalled at 7.43 MΩ, so sucking at -20 mbar
+       25.20 s  seal stalled at 8.40 MΩ, so sucking at -30 mbar
+       38.96 s  sealed at 1.13 GΩ
+       39.44 s  trimmed the pipette's cancellation to 5.9 pF
+       39.48 s  burst of suction at -100 mbar
+       41.48 s  burst of suction at -140 mbar
+       43.48 s  burst of suction at -180 mbar
+       45.48 s  burst of suction at -220 mbar
+       46.00 s  the cell is open
+      Patched in 47.00 s. Quality: poor
+        access            23.8 MΩ (good), of which the pipette is 6.23 MΩ
+        holding current   -507 pA at -70 mV (poor)
+        seal              3.72 GΩ
+        input resistance  51.6 MΩ
+        cell capacitance  67.1 pF, after cancelling the pipette's 5.9 pF
+        noise             1.3 pA RMS
+        test pulses       1175 taken, 0 clipped, 0 unreadable
+
+    Patched 1 of 1.
+
+    """
+  with_tool(() => {
+    expect run_command("--trouble leaky-cell --seed 3") == CommandResult { stdout: expected }
+  })
+}
+
+test "a seal that tears gets no report" with scenarios {
+  expected = """
+    Attempt 1, at x = 0 µm, y = 0 µm
+        1.28 s  pipette is 6.10 MΩ, with 6.9 pF cancelled
+        4.28 s  hunting from 100 µm, with a baseline of 6.10 MΩ
+       15.08 s  contact at 149 µm, where it rose to 6.84 MΩ
+       17.08 s  seal stalled at 7.30 MΩ, so sucking at -10 mbar
+       24.88 s  sealed at 1.40 GΩ
+       25.36 s  trimmed the pipette's cancellation to 7.1 pF
+       25.40 s  burst of suction at -100 mbar
+       27.40 s  burst of suction at -140 mbar
+       29.40 s  burst of suction at -180 mbar
+      Abandoned after 30.56 s: the seal was lost.
+        test pulses       764 taken, 1 clipped, 0 unreadable
+
+    Patched 0 of 1.
+
+    """
+  with_tool(() => {
+    expect run_command("--trouble fragile-seal --seed 4")
+      == CommandResult { exit_code: 1, stdout: expected }
+  })
+}
+
+test "each attempt reports its own seal" with scenarios {
+  expected = """
+    Attempt 1, at x = 0 µm, y = 0 µm
+        1.20 s  pipette is 4.52 MΩ, with 6.5 pF cancelled
+        4.20 s  hunting from 100 µm, with a baseline of 4.51 MΩ
+       20.60 s  contact at 177 µm, where it rose to 5.03 MΩ
+       22.60 s  seal stalled at 5.14 MΩ, so sucking at -10 mbar
+       24.60 s  seal stalled at 5.72 MΩ, so sucking at -20 mbar
+       35.72 s  sealed at 1.17 GΩ
+       36.20 s  trimmed the pipette's cancellation to 6.8 pF
+       36.24 s  burst of suction at -100 mbar
+       38.24 s  burst of suction at -140 mbar
+       40.24 s  burst of suction at -180 mbar
+       40.76 s  the cell is open
+      Patched in 41.76 s. Quality: good
+        access            17.0 MΩ (good), of which the pipette is 4.52 MΩ
+        holding current   -3 pA at -70 mV (good)
+        seal              3.71 GΩ
+        input resistance  153 MΩ
+        cell capacitance  73.9 pF, after cancelling the pipette's 6.8 pF
+        noise             1.0 pA RMS
+        test pulses       1044 taken, 0 clipped, 0 unreadable
+
+    Attempt 2, at x = 50 µm, y = 0 µm
+        1.28 s  pipette is 4.12 MΩ, with 4.0 pF cancelled
+      Abandoned after 3.60 s: the tip clogged in the tissue.
+        test pulses       90 taken, 0 clipped, 0 unreadable
+
+    Attempt 3, at x = 100 µm, y = 0 µm
+      Abandoned after 1.00 s: the tip was blocked before it left the bath.
+        test pulses       25 taken, 0 clipped, 0 unreadable
+
+    Attempt 4, at x = 150 µm, y = 0 µm
+        1.24 s  pipette is 5.66 MΩ, with 6.1 pF cancelled
+        4.24 s  hunting from 100 µm, with a baseline of 5.66 MΩ
+       13.04 s  contact at 139 µm, where it rose to 6.26 MΩ
+       15.04 s  seal stalled at 6.68 MΩ, so sucking at -10 mbar
+       22.32 s  sealed at 1.52 GΩ
+       22.80 s  trimmed the pipette's cancellation to 6.4 pF
+       22.84 s  burst of suction at -100 mbar
+       24.84 s  burst of suction at -140 mbar
+       26.84 s  burst of suction at -180 mbar
+       28.84 s  burst of suction at -220 mbar
+       30.84 s  burst of suction at -260 mbar
+       31.36 s  the cell is open
+      Patched in 32.36 s. Quality: good
+        access            16.1 MΩ (good), of which the pipette is 5.66 MΩ
+        holding current   -25 pA at -70 mV (good)
+        seal              4.25 GΩ
+        input resistance  218 MΩ
+        cell capacitance  49.8 pF, after cancelling the pipette's 6.4 pF
+        noise             1.5 pA RMS
+        test pulses       809 taken, 0 clipped, 0 unreadable
+
+    Patched 2 of 4.
+
+    """
+  with_tool(() => {
+    expect run_command("-n 4 --seed 2") == CommandResult { stdout: expected }
   })
 }
 
