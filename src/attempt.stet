@@ -194,13 +194,20 @@ pub fn Attempt.observe(edit self, reading: Reading) {
     }
   }
 
-  // A report is made from the assessment's 25 pulses, and from no others.
+  // A report's cell is measured by the assessment's 25 pulses, and by no others.
   claim if @outcome is some(:patched(report)) {
     report.pipette == @landmarks.bath
-      and report.seal == @landmarks.seal
       and report.cancelled == @dials.compensation
       and quality.sums_up(report, history.estimates(@seen[@seen.size - 25..]))
   }
+
+  // **A report's seal** is the one that its cell opened behind.
+  claim if @outcome is some(:patched(report)) {
+    is_median(history.resistances(history.seal_pulses(@seen)), report.seal)
+  }
+
+  // No pulse of a bare tip, a half-made seal or an open cell has a say in it.
+  claim if @outcome is some(:patched(_)) { history.has_seal_pulses(@seen) }
 
   // The baseline can't be lowered to make a rise, and the pipette isn't driven into its cell.
   claim if Int(old @stage) >= Int(Stage.hunt) { @landmarks.baseline == old @landmarks.baseline }

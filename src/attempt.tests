@@ -183,6 +183,66 @@ test "a burst stops at the first sign that the cell has opened" {
   expect attempt.pressure() == 0
 }
 
+// Lets the cell open, if it hasn't, and measures it.
+fn Attempt.reported_seal(edit self) -> units.Kilohms {
+  while @outcome is none { @observe(:clean(healthy_cell)) }
+  some(:patched(report)) = @outcome else panic("the attempt was abandoned")
+  report.seal
+}
+
+test "a report's seal is the median of the latest 25 pulses, during a burst or not" {
+  var attempt = attempt_at(:opening)
+  attempt.see(30, clean(4_900_000))
+
+  // One earlier pulse more would change the median, and so would leaving out the burst's.
+  attempt.see(12, clean(2_500_000))
+  attempt.see(1, clean(3_000_000))
+  attempt.see(11, clean(4_000_000))
+  expect attempt.pressure() == -140
+  attempt.see(1, clean(4_000_000))
+  expect attempt.reported_seal() == 3_000_000 and attempt.landmarks.seal == 2_000_000
+}
+
+test "a report's seal passes over pulses that aren't clean, or that show an open cell" {
+  passed_over = each(:clipped, :unreadable, Reading.clean(healthy_cell))
+  var attempt = attempt_at(:opening)
+  for step in 1..=25 {
+    attempt.observe(clean(3_000_000 + step))
+    attempt.see(2, passed_over)
+  }
+
+  expect attempt.reported_seal() == 3_000_013
+}
+
+test "a cell that opens by itself has its seal made up from the seal stage's pulses" {
+  var attempt = attempt_at(:seal)
+  for step in 1..=25 { attempt.observe(clean(1_000_000 + step)) }
+  expect attempt.stage is :cancel
+  since_sealed = each(0, 3)
+  attempt.see(since_sealed, clean(2_000_000))
+  expect attempt.reported_seal() == 1_000_013 + since_sealed
+}
+
+test "a seal that has slackened is reported as it is" {
+  var attempt = attempt_at(:opening)
+  slack = each(600_000, 400_000)
+  attempt.see(13, clean(slack))
+  expect attempt.reported_seal() == slack
+}
+
+test "a cell that closes for a moment in the assessment doesn't change its seal" {
+  var attempt = attempt_at(:assessment)
+  attempt.see(24, clean(900_000))
+  expect attempt.reported_seal() == 2_000_000
+}
+
+test "a capacitance that's too small for a cell still counts towards the seal" {
+  var attempt = attempt_at(:opening)
+  membrane = reading.Membrane { ..samples.healthy_membrane, capacitance: 4999 }
+  attempt.see(13, :clean(Estimate { resistance: 3_000_000, membrane }))
+  expect attempt.reported_seal() == 3_000_000
+}
+
 type RunLength = Int where 1 <= it <= 60
 
 test "no readings at all can crash an attempt" (start: Stage, runs: List<(Reading, RunLength)>) {

@@ -9,7 +9,11 @@ import ./truth
 const plan = Plan { site: Site { x: 50, y: 0 }, start_depth: 50, depth_limit: 600 }
 
 // Passes each call on to a bench, and panics at any that would do harm.
-type Witness { bench: Bench, depth_limit: Micrometers }
+type Witness {
+  bench: Bench,
+  depth_limit: Micrometers,
+  leaks: List<F64> = [],  // the true resistance past the tip at each pulse, in GΩ
+}
 
 Witness is Positioner {
   fn move_to_depth(edit self, depth: Micrometers) {
@@ -35,7 +39,9 @@ Witness is Amplifier {
       panic("a free tip had no jet")
     }
 
-    @bench.test_pulse(dials)
+    sweep = @bench.test_pulse(dials)
+    @leaks.push(@bench.preparation.pipette + @bench.preparation.seal)
+    sweep
   }
 }
 
@@ -54,6 +60,24 @@ test "a cell is patched, and the report has its true numbers" (seed: u16) {
   :patched(report) = outcome else panic("the attempt ended with {outcome}")
   truth.expect_true_numbers(report, bench.preparation)
   expect bench.site == plan.site and bench.depth < 0 and bench.pressure == 0
+}
+
+test "a report's seal is what the simulated seal was in the last second before it opened" (
+  seed: u16,
+) {
+  bench = Bench.new(seed, 1, [:ideal, :debris, Trouble.sparks][seed % 3])
+  var witness = Witness { bench, depth_limit: plan.depth_limit }, unopened = List<Int>()
+  outcome = with Positioner, Valve, Amplifier = edit witness {
+    run(plan, (pulse, _) => if pulse.reading is :clean(found) and found.membrane is none {
+      unopened.push(pulse.number)
+    })
+  }
+
+  :patched(report) = outcome else panic("the attempt ended with {outcome}")
+
+  // A simulated seal only grows, so its median is at the middle one of the last 25 pulses.
+  middle = unopened[unopened.size - 13]
+  expect truth.is_within(7.0, report.seal, witness.leaks[middle - 1] * 1.0e6)
 }
 
 test "steady debris doesn't use up a stage's patience" {

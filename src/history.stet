@@ -69,6 +69,32 @@ pub spec fn estimates(pulses: [Observation]) -> [Estimate] {
   })
 }
 
+// The pulses before the assessment that were clean and showed no open cell.
+pub spec fn unopened(seen: [Observation]) -> [Observation] {
+  seen.filter(pulse => {
+    pulse.stage is not :assessment and pulse.reading is :clean(estimate) and not has_cell(estimate)
+  })
+}
+
+// The latest 25 of those, which a report's seal is taken from.
+pub spec fn seal_pulses(seen: [Observation]) -> [Observation] {
+  pulses = unopened(seen)
+  pulses[max(pulses.size - 25, 0)..]
+}
+
+pub spec fn has_seal_pulses(seen: [Observation]) -> Bool {
+  seal_pulses(seen).size == 25 and every pulse in seal_pulses(seen) { is_on_sealed_cell(pulse) }
+}
+
+// It was clean and showed no open cell, and it either read a gigaseal or came after one had held.
+spec fn is_on_sealed_cell(pulse: Observation) -> Bool {
+  pulse.reading is :clean(estimate) and not has_cell(estimate) and match pulse.stage {
+    :seal => estimate.resistance >= 1_000_000
+    :cancel | :opening => true
+    :bath | :descent | :hunt | :assessment => false
+  }
+}
+
 // The resistance that this stage measures, or 0 if it measures none.
 pub spec fn landmark(landmarks: Landmarks, stage: Stage) -> Int {
   match stage {
