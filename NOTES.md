@@ -11,9 +11,10 @@
 - **Should a tip that breaks at -70 mV be reported as broken?** It can saturate the amplifier, and is
   then reported as clipping. Telling the two apart would mean taking a cell off its holding voltage
   whenever pulses keep clipping.
-- **Which seal should a report give?** It gives the one with which that stage was passed. The seal
-  goes on tightening, and is typically twice that when the cell opens. The alternative is to measure
-  it again before the last burst.
+- **Should a pulse of a lost seal count towards a report's seal?** It does, since a slackened seal is
+  to be reported as it is. So a seal that falls below 500 MΩ for 13 to 24 pulses, just before its cell
+  opens, is reported that low. The simulator never does that. The alternative is to pass over those
+  pulses too, which would report a better seal than the cell had.
 
 ## Rules that must always hold
 1. There is no suction until a sustained rise in resistance has shown contact, or once that's lost.
@@ -25,6 +26,7 @@
 6. Each test pulse is fitted before the next one arrives.
 7. The numbers in a quality report are the cell's, and not the tube's.
 8. Until contact, every pulse is made with positive pressure, which keeps the tip clean.
+9. A report's seal comes only from clean pulses taken on the sealed cell before it opened.
 
 ## Other rules
 - A pulse is unreadable if it doesn't have the shape of a pipette's or a cell's response, or has no
@@ -45,6 +47,8 @@
   as one of 9 pF behind 10 MΩ.
 - A report's grade is the worse of two. Access is good up to 25 MΩ and fair up to 40, and the holding
   current is good up to 100 pA and fair up to 300. A poor cell still counts as patched.
+- A report's seal counts pulses of any stage before the assessment, even during a burst, and they
+  needn't be in a row. It's reported as it is, even below 1 GΩ, and has no part in the grade.
 - A report's input resistance includes the seal's leak, as is usual. So it can be nearly 30% below
   the cell's own.
 - A resistance above 50 GΩ reads as 50 GΩ. Depths can be set from 0 to 20,000 µm, the positioner's

@@ -26,7 +26,7 @@ prints
       Patched in 40.00 s. Quality: good
         access            22.9 MΩ (good), of which the pipette is 6.92 MΩ
         holding current   -11 pA at -70 mV (good)
-        seal              1.60 GΩ
+        seal              4.13 GΩ
         input resistance  181 MΩ
         cell capacitance  78.2 pF, after cancelling the pipette's 6.6 pF
         noise             1.0 pA RMS
@@ -59,6 +59,9 @@ There are 25 test pulses a second, each of 10 mV. A stage is passed only by clea
 | opening | Gives ever stronger bursts of suction | 10 pulses that charge a cell of 5 pF or more |
 | assessment | Measures the cell | 25 more of those |
 
+"Sealed at" gives the seal with which that stage was passed. A report gives the one that the cell
+opened behind, which is usually tighter.
+
 ## What's proved
 
 These hold whatever the amplifier records.
@@ -80,8 +83,11 @@ These hold whatever the amplifier records.
 - **Stages.** None is skipped. Unless the attempt has been abandoned, each is passed exactly when the
   table says, by clean pulses in a row that were all taken in that stage and at one depth.
 - **A report** has the medians of the assessment's 25 pulses, which were made at -70 mV. Its pipette
-  and its seal are the medians of the pulses that passed those stages. The electrode is zeroed only
-  in the bath, and the cancellation changes only there and in the cancel stage.
+  is the median of the pulses that passed the bath. The electrode is zeroed only in the bath, and the
+  cancellation changes only there and in the cancel stage.
+- **A report's seal** is the median of the latest 25 pulses before the assessment that were clean and
+  showed no open cell. There are always 25, and each either read a gigaseal in the seal stage or came
+  after that stage was passed.
 - **The ending.** An attempt makes a limited number of pulses. When it ends, with a report or a
   reason, the pressure goes off and then the pipette comes out of the tissue.
 - **Giving up.** "No cell" is said only at the depth limit, and a stage times out only after its whole
@@ -105,6 +111,10 @@ The proofs stop here:
 - When to step or suck harder, and exactly when to give up: the rules for them in NOTES.md.
 - The fit. It's compared with a plain least-squares fit of every sample, and reports are compared with
   the simulated cell: access is within 4% and capacitance within 6%.
+- How near the reported seal comes. It's within 7% of the simulated seal during its 25 pulses. Their
+  middle is about half a second before the cell opens, so a seal that's still tightening fast reads
+  low. Against the simulated seal as the cell opened, a report is from 45% below to 7% above. In a
+  survey of 65,000 ideal cells, three in four were within 4% of it.
 - The grades, and all that's printed.
 - The deadline in real time. The next pulse comes 19.5 ms after a sweep ends, and fitting and deciding
   took about 1 µs on average on one x86-64 server. A script checks the mean, and `--timing` counts

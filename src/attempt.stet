@@ -7,7 +7,7 @@ import ./rig { Depth, Site, parked_depth }
 import ./stages { Landmarks, Reason, Stage, Verdict }
 import ./suction { Sealing }
 import ./tuning
-import ./units { Micrometers, Millibars }
+import ./units { Kilohms, Micrometers, Millibars }
 
 // The pipette goes straight down to `start_depth`, and hunts for a cell from there.
 pub data Plan { site: Site, start_depth: Depth, depth_limit: Depth }
@@ -23,6 +23,9 @@ pub type Attempt {
   pub readonly dials: Dials = Dials {},
   pub readonly landmarks: Landmarks = Landmarks {},
   sealing: Sealing = Sealing.new(0),
+
+  // What the report's seal will be the median of. A seal goes on changing after its stage.
+  seal_readings: List<Kilohms> = [],
 
   // Every pulse so far, for the claims.
   pub readonly seen: ProofOnly<List<Observation>> = proof_only([]),
@@ -50,6 +53,11 @@ pub type Attempt {
   claim if Int(@stage) > Int(Stage.seal) or (@stage is :seal and @supporting() > 0) {
     @dials.holding == -70_000
   }
+
+  // The seal's readings are the latest that count, and the gigaseal's push out all earlier ones.
+  claim @seal_readings == history.resistances(history.seal_pulses(@seen))
+  claim if @stage is :seal { history.ends_on_sealed_cell(@seen, min(@supporting(), 25)) }
+  claim if Int(@stage) > Int(Stage.seal) { history.ends_on_sealed_cell(@seen, 25) }
 
   // These keep its arithmetic in range.
   claim Int(@streak.verdict is not none) <= @streak.size <= @waited <= @seen.size
@@ -87,6 +95,7 @@ const descent_step = 4
 const hunt_step = 1
 const pulses_per_hunt_step = 5
 const pulses_to_give_up = 25
+const pulses_per_reported_seal = 25
 
 // No stage lets the pipette stand still for more than a minute, and each move goes deeper.
 pub spec fn Attempt.most_pulses_left(self) -> Int {
@@ -207,7 +216,7 @@ pub fn Attempt.observe(edit self, reading: Reading) {
   }
 
   // No pulse of a bare tip, a half-made seal or an open cell has a say in it.
-  claim if @outcome is some(:patched(_)) { history.has_seal_pulses(@seen) }
+  claim if @outcome is some(:patched(_)) { history.ends_on_sealed_cell(@seen, 25) }
 
   // The baseline can't be lowered to make a rise, and the pipette isn't driven into its cell.
   claim if Int(old @stage) >= Int(Stage.hunt) { @landmarks.baseline == old @landmarks.baseline }
@@ -216,6 +225,7 @@ pub fn Attempt.observe(edit self, reading: Reading) {
   verdict = stages.judge(@stage, @landmarks, reading)
   @dials = tuning.retune(@dials, @stage, reading)
   @streak.add(verdict, reading)
+  note_seal(edit @seal_readings, @stage, reading)
   @seen = proof_only(@seen + [Observation { stage: @stage, depth: @depth, reading }])
   @waited += 1
 
@@ -284,7 +294,10 @@ fn Attempt.pass_stage(edit self) {
     :seal => @landmarks.seal = resistance
     :cancel | :opening => {}
     :assessment => {
-      @outcome = :patched(Report.new(@landmarks, @dials.compensation, evidence))
+      prove every estimate in evidence { history.has_cell(estimate) }
+      seal = quality.median(@seal_readings)
+      prove is_median(history.resistances(history.seal_pulses(@seen)), seal)
+      @outcome = :patched(Report.new(@landmarks.bath, seal, @dials.compensation, evidence))
       return
     }
   }
@@ -299,6 +312,14 @@ fn Attempt.move_to(edit self, depth: Micrometers) {
   @streak = Streak {}
   @waited = 0
   @depth = depth
+}
+
+// Keeps the latest resistances that were read before the assessment, with no open cell behind them.
+fn note_seal(edit readings: List<Kilohms>, stage: Stage, reading: Reading) {
+  :clean(estimate) = reading else return
+  if stage is :assessment or stages.shows_cell(estimate) { return }
+  readings.push(estimate.resistance)
+  if readings.size > pulses_per_reported_seal { _ = readings.remove(0) }
 }
 
 fn Streak.add(edit self, verdict: Verdict, reading: Reading) {

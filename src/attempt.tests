@@ -184,7 +184,7 @@ test "a burst stops at the first sign that the cell has opened" {
 }
 
 // Lets the cell open, if it hasn't, and measures it.
-fn Attempt.reported_seal(edit self) -> units.Kilohms {
+fn Attempt.reported_seal(edit self) -> Kilohms {
   while @outcome is none { @observe(:clean(healthy_cell)) }
   some(:patched(report)) = @outcome else panic("the attempt was abandoned")
   report.seal

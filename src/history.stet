@@ -69,21 +69,22 @@ pub spec fn estimates(pulses: [Observation]) -> [Estimate] {
   })
 }
 
-// The pulses before the assessment that were clean and showed no open cell.
-pub spec fn unopened(seen: [Observation]) -> [Observation] {
-  seen.filter(pulse => {
-    pulse.stage is not :assessment and pulse.reading is :clean(estimate) and not has_cell(estimate)
-  })
+// It came before the assessment, was clean, and showed no open cell.
+spec fn is_unopened(pulse: Observation) -> Bool {
+  pulse.stage is not :assessment and pulse.reading is :clean(estimate) and not has_cell(estimate)
 }
 
 // The latest 25 of those, which a report's seal is taken from.
 pub spec fn seal_pulses(seen: [Observation]) -> [Observation] {
-  pulses = unopened(seen)
+  pulses = seen.filter(pulse => is_unopened(pulse))
   pulses[max(pulses.size - 25, 0)..]
 }
 
-pub spec fn has_seal_pulses(seen: [Observation]) -> Bool {
-  seal_pulses(seen).size == 25 and every pulse in seal_pulses(seen) { is_on_sealed_cell(pulse) }
+// There are at least `count` of those, and the last `count` were all taken on the sealed cell.
+pub spec fn ends_on_sealed_cell(seen: [Observation], count: Int) -> Bool {
+  pulses = seal_pulses(seen)
+  0 <= count <= pulses.size
+    and every at in pulses.size - count..pulses.size { is_on_sealed_cell(pulses[at]) }
 }
 
 // It was clean and showed no open cell, and it either read a gigaseal or came after one had held.

@@ -1,7 +1,6 @@
 // Sums up a recording from the pulses that were taken once the cell was open.
 import ./history { is_median }
 import ./reading { Estimate, Membrane }
-import ./stages { Landmarks }
 import ./units { Femtofarads, Kilohms, Picoamps, megohm }
 
 pub data Report {
@@ -17,13 +16,19 @@ pub data Report {
 pub type Grade = good | fair | poor
 
 // Each number is a median, so one odd pulse can't move it. Every pulse has to show the cell.
-pub fn Report.new(landmarks: Landmarks, cancelled: Femtofarads, pulses: [Estimate]) -> Report {
+pub fn Report.new(
+  pipette: Kilohms,
+  seal: Kilohms,
+  cancelled: Femtofarads,
+  pulses: [Estimate],
+) -> Report {
+  claim result.pipette == pipette and result.seal == seal and result.cancelled == cancelled
   claim sums_up(result, pulses)
 
   membranes = pulses.map(pulse => pulse.membrane else panic("every assessed pulse shows the cell"))
   Report {
-    pipette: landmarks.bath,
-    seal: landmarks.seal,
+    pipette,
+    seal,
     cancelled,
     membrane: Membrane {
       access: median(membranes.map(membrane => membrane.access)),

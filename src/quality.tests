@@ -1,7 +1,5 @@
 import ./samples { healthy_cell, healthy_membrane }
 
-const landmarks = Landmarks { bath: 5000, baseline: 5100, contact: 5700, seal: 1_500_000 }
-
 test "a report has each number's median" {
   high = Membrane { access: 90_000, input: 900_000, capacitance: 90_000 }
   low = Membrane { access: 1000, input: 2000, capacitance: 6000 }
@@ -11,7 +9,7 @@ test "a report has each number's median" {
     Estimate { ..healthy_cell, noise_femtoamps: 1500 },
   ]
 
-  expect Report.new(landmarks, 6200, pulses) == Report {
+  expect Report.new(5000, 1_500_000, 6200, pulses) == Report {
     pipette: 5000,
     seal: 1_500_000,
     cancelled: 6200,
@@ -23,7 +21,8 @@ test "a report has each number's median" {
 
 fn grade_with(access: Kilohms, holding_current: Picoamps) -> Grade {
   membrane = Membrane { ..healthy_membrane, access }
-  Report.new(landmarks, 6200, [Estimate { ..healthy_cell, holding_current, membrane }]).grade()
+  Report.new(5000, 1_500_000, 6200, [Estimate { ..healthy_cell, holding_current, membrane }])
+    .grade()
 }
 
 test grade_with {

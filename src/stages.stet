@@ -122,6 +122,6 @@ fn has_lost_seal(estimate: Estimate) -> Bool {
   estimate.resistance < seal_lost_below and not shows_cell(estimate)
 }
 
-fn shows_cell(estimate: Estimate) -> Bool {
+pub fn shows_cell(estimate: Estimate) -> Bool {
   estimate.membrane is some(membrane) and membrane.capacitance >= smallest_cell_femtofarads
 }
