@@ -1,6 +1,8 @@
 // autopatch: lowers a simulated pipette onto a cell, seals it and opens it.
 import cli
 import io
+import system { Stdout }
+import unix { Stderr }
 import ./amplifier { Amplifier }
 import ./attempt { Outcome, Plan }
 import ./driver
@@ -84,6 +86,24 @@ fn make_attempt(number: Count, options: Options, edit stopwatch: Stopwatch) -> O
 }
 
 fn main() -> u8 {
+  // **No output is lost silently.** Once the options are read, the exit code is 0 or 1 exactly when
+  // every write to standard error succeeded, and so did a flush that came after the last print.
+  claim if cli.read<Options> returned _ {
+    is_whole = last Stdout.flush() returned :done
+      and every Stderr.write(_) returned answer { answer is :done }
+    if is_whole { result <= 1 } else { result == 101 }
+  }
+
+  claim before Console.print(_) { Stdout.flush never called }
+
+  // The log can't say whether it was written, so it's only for a wrong option.
+  claim never uses Log except [cli.report, Stderr.write]
+
+  // Lost output doesn't cut the run short.
+  claim every cli.read<Options>(_, _, _, _, _) returned options {
+    driver.run.calls.size == options.attempts
+  }
+
   options = cli.read<Options>("autopatch") catch e { return cli.report(e) }
   if options.csv { Console.print(pulse_log.header) }
   var patched = 0, stopwatch = Stopwatch.new()

@@ -1,4 +1,5 @@
 // These tests run the real main on a simulated machine.
+import system { Env, FakeEnv, FakeStdout }
 import server/scenarios { CommandResult, run_command }
 
 fn with_tool(scene: fn()) { scenarios.run(main, autostart: false, scene) }
@@ -329,4 +330,37 @@ test "a wrong option moves nothing" with scenarios {
       expect result.exit_code == 2 and result.stdout == ""
     }
   })
+}
+
+// Refuses one write, as a disk does that's full for a moment.
+shared type FlakyStderr { refused: Int?, writes: Int = 0 }
+
+FlakyStderr is Stderr {
+  fn write(edit self, _bytes: [u8]) -> Stderr.write {
+    @writes += 1
+    if @refused == @writes { :failed(:full) } else { :done }
+  }
+}
+
+data Printed { exit_code: u8, stdout: List<u8>, stderr_writes: Int }
+
+fn run_refusing(refused: Int?, arguments: Str) -> Printed {
+  env = FakeEnv { arguments: arguments.words().map(word => "{word}"), trusts_arguments: true }
+  with Env = env, Stdout, Console = FakeStdout.new(), Stderr = FlakyStderr { refused } {
+    exit_code = main()
+    Printed { exit_code, stdout: Stdout.out, stderr_writes: Stderr.writes }
+  }
+}
+
+test "whichever write to standard error is lost, the run goes on and then exits with 101" {
+  (arguments, exit_code) = each(
+    ("--trouble ideal --csv --timing", 0),
+    ("--trouble static-storm -n 2 --csv", 1),
+    ("--trouble broken-tip --timing", 1),
+  )
+  whole = run_refusing(none, arguments)
+  expect whole.exit_code == exit_code and whole.stderr_writes > 0
+  for refused in 1..=whole.stderr_writes {
+    expect run_refusing(refused, arguments) == Printed { ..whole, exit_code: 101 }
+  }
 }
