@@ -27,6 +27,7 @@
 7. The numbers in a quality report are the cell's, and not the tube's.
 8. Until contact, every pulse is made with positive pressure, which keeps the tip clean.
 9. A report's seal comes only from clean pulses taken on the sealed cell before it opened.
+10. An exit code of 0 or 1 means that all that the user asked to have printed was written.
 
 ## Other rules
 - A pulse is unreadable if it doesn't have the shape of a pipette's or a cell's response, or has no

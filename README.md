@@ -42,8 +42,10 @@ Other things to try:
     tmp/autopatch --csv > tmp/pulses.csv               # every pulse, for plotting
     tmp/autopatch --attempts 100 --timing              # how long the fits really take
 
-It exits with 0 if it patched a cell, 1 if every attempt was abandoned, and 2 for a wrong option. If it
-can't write its standard output it exits with 101, or with 141 for a closed pipe.
+It exits with 0 if it patched a cell, 1 if every attempt was abandoned, and 2 for a wrong option. If
+any of its standard output or standard error can't be written, it goes on to its end and then exits
+with 101, whether or not it patched a cell. But a closed pipe on standard output ends it at once,
+with 141.
 
 ## The stages
 
@@ -95,12 +97,14 @@ These hold whatever the amplifier records.
   count towards the stage.
 - **Each pulse** is read and acted on before the next is asked for. That always ends, and never
   crashes. Reading one never allocates memory, and timing it changes neither its dials nor its sweep.
+- **Lost output.** A run that reaches its end has made all of its attempts. It exits with 0 or 1 if the
+  system accepted all that it printed, on standard output and standard error, and otherwise with 101.
 
 The proofs stop here:
 
 - They're about the commands that the rig is given, and take it that the rig obeys them.
 - They're about the numbers that the fit reads from each sweep. That those are right is only tested.
-- They start from the options as they were parsed, and end before anything is printed.
+- They start from the options as they were parsed, and don't say what's printed.
 - They don't say that a rise is a cell. A clog can pass for one (see NOTES.md).
 
 ## What's only tested
@@ -115,13 +119,13 @@ The proofs stop here:
   middle is about half a second before the cell opens, so a seal that's still tightening fast reads
   low. Against the simulated seal as the cell opened, a report is from 45% below to 7% above. In a
   survey of 65,000 ideal cells, three in four were within 4% of it.
-- The grades, and all that's printed.
+- The grades, and all that's printed. A script tries a real full disk and a closed pipe on each stream.
 - The deadline in real time. The next pulse comes 19.5 ms after a sweep ends, and fitting and deciding
   took about 1 µs on average on one x86-64 server. A script checks the mean, and `--timing` counts
   late pulses.
 - That the rest doesn't crash: the simulator, the printing and the counting of pulses. Their
   arithmetic is checked as they run, and a crash there wouldn't withdraw the pipette. Nor does
-  Ctrl-C or a closed pipe, which ends the simulated rig along with the program.
+  Ctrl-C or a closed pipe on standard output, which ends the simulated rig along with the program.
 
 The simulator's numbers are plausible, but none of this has been tried on a real rig or recording.
 

@@ -1,6 +1,5 @@
 // autopatch: lowers a simulated pipette onto a cell, seals it and opens it.
 import cli
-import io
 import system { Stdout }
 import unix { Stderr }
 import ./amplifier { Amplifier }
@@ -65,23 +64,46 @@ fn plan_for(attempt_number: Count, options: Options) -> Plan {
   }
 }
 
-fn tell(text: Str, options: Options) {
-  if options.csv { io.print_error(text) } else { Console.print(text) }
+// Standard output and standard error. A write that fails is remembered, and the run goes on.
+type Output { is_whole: Bool = true }
+
+fn Output.print_error(edit self, text: Str) {
+  if Stderr.write("{text}\n") is :failed(_) { @is_whole = false }
 }
 
-fn make_attempt(number: Count, options: Options, edit stopwatch: Stopwatch) -> Outcome {
+fn Output.tell(edit self, text: Str, options: Options) {
+  if options.csv { @print_error(text) } else { Console.print(text) }
+}
+
+// The runtime checks standard output too, but only if main returns 0.
+fn Output.finish(edit self) {
+  if Stdout.flush() is :done { return }
+  @is_whole = false
+  @print_error("The program couldn't write its standard output.")
+}
+
+fn make_attempt(
+  number: Count,
+  options: Options,
+  edit stopwatch: Stopwatch,
+  edit output: Output,
+) -> Outcome {
+  claim driver.run.calls.size == 1
+  claim output.is_whole
+    == (old output.is_whole and every Stderr.write(_) returned answer { answer is :done })
+
   plan = plan_for(number, options)
   var bench = Bench.new(options.seed, number, options.trouble), narrator = Narrator.new()
-  tell(story.heading(number, plan), options)
+  output.tell(story.heading(number, plan), options)
   outcome = with Positioner, Valve, Amplifier = edit bench, Amplifier = edit stopwatch {
     driver.run(plan, (pulse, attempt) => {
       if options.csv { Console.print(pulse_log.row(number, pulse)) }
-      if narrator.line_for(pulse, attempt) is some(line) { tell(line, options) }
+      if narrator.line_for(pulse, attempt) is some(line) { output.tell(line, options) }
     })
   }
 
   stopwatch.stop()
-  tell(narrator.ending(outcome), options)
+  output.tell(narrator.ending(outcome), options)
   outcome
 }
 
@@ -106,12 +128,17 @@ fn main() -> u8 {
 
   options = cli.read<Options>("autopatch") catch e { return cli.report(e) }
   if options.csv { Console.print(pulse_log.header) }
-  var patched = 0, stopwatch = Stopwatch.new()
+  var patched = 0, stopwatch = Stopwatch.new(), output = Output {}
   for number in 1..=options.attempts {
-    if make_attempt(number, options, edit stopwatch) is :patched(_) { patched += 1 }
+    invariant driver.run.calls.size == number - 1
+    invariant output.is_whole == every Stderr.write(_) returned answer { answer is :done }
+
+    if make_attempt(number, options, edit stopwatch, edit output) is :patched(_) { patched += 1 }
   }
 
-  tell("Patched {patched} of {options.attempts}.", options)
-  if options.timing { io.print_error(stopwatch.summary()) }
+  output.tell("Patched {patched} of {options.attempts}.", options)
+  if options.timing { output.print_error(stopwatch.summary()) }
+  output.finish()
+  if not output.is_whole { return 101 }
   if patched > 0 { 0 } else { 1 }
 }
