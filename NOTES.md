@@ -1,16 +1,6 @@
 # Notes
 
 ## Open questions
-- **What is a "sustained rise"?** The spec gives no numbers. Here it is 25 clean test pulses in a
-  row (one second), each at least 10% above the baseline that was measured in the tissue, with the
-  pipette standing still. The contact is lost if it then falls to less than 5% above the baseline.
-- **Can a clog pass for contact?** Yes. Resistance alone can't tell a cell from debris that stays on
-  the tip. A rise to more than twice the baseline is taken as a clog. A smaller one that lasts gets
-  58 s of suction, and the attempt is then abandoned because no seal forms. The alternative is to
-  back off and see whether the rise goes, or to try a jet first, either of which may lose a real cell.
-- **Should a tip that breaks at -70 mV be reported as broken?** It can saturate the amplifier, and is
-  then reported as clipping. Telling the two apart would mean taking a cell off its holding voltage
-  whenever pulses keep clipping.
 - **Should a pulse of a lost seal count towards a report's seal?** It does, since a slackened seal is
   to be reported as it is. So a seal that falls below 500 MΩ for 13 to 24 pulses, just before its cell
   opens, is reported that low. The simulator never does that. The alternative is to pass over those
@@ -30,6 +20,10 @@
 10. An exit code of 0 or 1 means that all that the user asked to have printed was written.
 
 ## Other rules
+- A sustained rise is 25 clean pulses in a row (one second), each at least 10% above the baseline,
+  with the pipette standing still. Contact is lost when it falls to less than 5% above the baseline.
+- A rise to more than twice the baseline is taken as a clog. A smaller one is never checked by backing
+  off or by a jet, since either may lose a real cell.
 - A pulse is unreadable if it doesn't have the shape of a pipette's or a cell's response, or has no
   noise at all. Like a clipped one, it starts a stage's evidence again, and stops movement and suction.
 - 25 pulses in a row that show the same fault abandon the attempt. So does standing still for 60 s in

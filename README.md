@@ -64,6 +64,14 @@ There are 25 test pulses a second, each of 10 mV. A stage is passed only by clea
 "Sealed at" gives the seal with which that stage was passed. A report gives the one that the cell
 opened behind, which is usually tighter.
 
+## Limits
+
+- **Debris that stays on the tip may pass for contact,** since resistance alone can't tell it from a
+  cell. It then gets 58 s of suction, and the attempt is abandoned because no gigaseal formed.
+- **A tip that breaks at -70 mV may be reported as clipping,** since it can saturate the amplifier.
+  It gets no more suction. So if "the amplifier kept clipping" once a seal had begun to form, look at
+  the tip.
+
 ## What's proved
 
 These hold whatever the amplifier records.
@@ -105,7 +113,7 @@ The proofs stop here:
 - They're about the commands that the rig is given, and take it that the rig obeys them.
 - They're about the numbers that the fit reads from each sweep. That those are right is only tested.
 - They start from the options as they were parsed, and don't say what's printed.
-- They don't say that a rise is a cell. A clog can pass for one (see NOTES.md).
+- They don't say that a rise is a cell. Debris can pass for one (see Limits).
 
 ## What's only tested
 

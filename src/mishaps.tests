@@ -118,7 +118,7 @@ test "debris that passes for contact and then comes off gets no suction" {
   expect run.outcome == :abandoned(:no_seal)
 }
 
-// NOTES.md asks the owner about this one.
+// README.md gives this as a limit.
 test "debris that stays on the tip passes for contact, but never for a seal" {
   run = strike(1, :stuck_debris, :hunt, 0)
   expect run.pulses.any(pulse => pulse.pressure < 0) and run.outcome == :abandoned(:no_seal)
@@ -173,7 +173,7 @@ test "a tip that breaks on the way is abandoned" {
   run.expect_abandoned_in_a_second(:tip_broken)
 }
 
-// NOTES.md asks the owner about this reason.
+// README.md gives this reason as a limit.
 test "a tip that breaks at -70 mV gets no more suction, and is abandoned for clipping" {
   run = strike(1, :tip_breaks, each(:seal, :cancel, :opening, Stage.assessment), 95)
   expect run.outcome == :abandoned(:clipping) and run.pulses.size == 25 and run.stops_sucking()
