@@ -1,10 +1,10 @@
 # Notes
 
 ## Open questions
-- **Should a pulse of a lost seal count towards a report's seal?** It does, since a slackened seal is
-  to be reported as it is. So a seal that falls below 500 MΩ for 13 to 24 pulses, just before its cell
-  opens, is reported that low. The simulator never does that. The alternative is to pass over those
-  pulses too, which would report a better seal than the cell had.
+- **Is a second usable if a few of its pulses are beyond the limits?** It is, if its medians are within
+  them, since that's how `leaky` and `drifted` are defined. So rule 11 is read as being about medians,
+  and a jump in the access or the holding current that lasts for under half a second goes unmarked.
+  The alternative is to ask it of every clean pulse, which would discard a second for one odd fit.
 
 ## Rules that must always hold
 1. There is no suction until a sustained rise in resistance has shown contact, or once that's lost.
@@ -18,6 +18,11 @@
 8. Until contact, every pulse is made with positive pressure, which keeps the tip clean.
 9. A report's seal comes only from clean pulses taken on the sealed cell before it opened.
 10. An exit code of 0 or 1 means that all that the user asked to have printed was written.
+11. A second is called usable only if its own clean pulses show an open cell, within 20% of the
+    report's access and 300 pA.
+12. A hold never moves the pipette, or sucks straight after a pulse that isn't clean or shows an open
+    cell or a lost seal. It always ends, with the pressure off and then the pipette withdrawn.
+13. A hold never changes a report, and there's no hold without `--hold`.
 
 ## Other rules
 - A sustained rise is 25 clean pulses in a row (one second), each at least 10% above the baseline,
@@ -43,10 +48,31 @@
 - A report's grade is the worse of two. Access is good up to 25 MΩ and fair up to 40, and the holding
   current is good up to 100 pA and fair up to 300. A poor cell still counts as patched.
 - A report's seal counts pulses of any stage before the assessment, even during a burst, and they
-  needn't be in a row. It's reported as it is, even below 1 GΩ, and has no part in the grade.
+  needn't be in a row. Those of a lost seal count too. It's reported as it is, even below 1 GΩ, and
+  has no part in the grade.
 - A report's input resistance includes the seal's leak, as is usual. So it can be nearly 30% below
   the cell's own.
 - A resistance above 50 GΩ reads as 50 GΩ. Depths can be set from 0 to 20,000 µm, the positioner's
   travel.
 - Each attempt has a new pipette and new tissue. Sites are 50 µm apart on a grid of 20 by 20, which
   starts again after 400 attempts.
+- `--hold` keeps a patched cell for 1 to 3600 s after its report, at -70 mV. The cell counts as patched
+  however that goes. The story and the report leave out the hold's pulses, but `--timing` covers them,
+  and so does the CSV, as the stage `hold`.
+- A hold's pulses are judged 25 at a time, by the first word that fits: `unclear` (fewer than 20 are
+  clean), `lost` (a clean one shows no open cell and reads below 500 MΩ), `closed` (a clean one shows no
+  open cell), `leaky` (the median holding current is beyond 300 pA), `drifted` (the median access is
+  more than 20% from the report's, even after reopening) or `usable`. An even count's median is the
+  greater middle value.
+- After the 2nd, 4th, … 14th closed second in a row, the next begins with a burst of 10 pulses, at 100,
+  140, … 340 mbar. Any other word, even `unclear`, starts that count again. A pulse of a burst that
+  rule 12 denies its suction isn't made up for, and the rest of the burst goes on.
+- A cell is let go after 20 seconds in a row that aren't usable. If the hold was to end then anyway, it
+  wasn't cut short, and says "Held for".
+- A hold is printed as its longest stretches of one word. A usable, leaky or drifted one gives its last
+  second's median access, and any that really had suction gives its strongest. The last line counts the
+  cells whose every second was usable.
+- Three troubles are `ideal` until their cell has been open for 20 s, and chance never picks them.
+  `resealing-cell` then closes, 20 s after each opening, and opens to the same suction. Its seal doesn't
+  grow meanwhile. The access of `drifting-cell` rises evenly by half over 16 s. `dying-cell` is gone,
+  and its seal torn.
