@@ -364,3 +364,10 @@ test "whichever write to standard error is lost, the run goes on and then exits 
     expect run_refusing(refused, arguments) == Printed { ..whole, exit_code: 101 }
   }
 }
+
+test "the troubles of an open cell are ideal until long after its report" with scenarios {
+  trouble = each("resealing-cell", "drifting-cell", "dying-cell")
+  with_tool(() => {
+    expect run_command("--trouble {trouble} --csv") == run_command("--trouble ideal --csv")
+  })
+}

@@ -16,12 +16,15 @@ pub type Bench {
 
 const chance_of_trouble = 0.5
 
+// Any change to this list would change what every seed gives.
+const troubles_by_chance = Trouble.all[..=Int(Trouble.static_storm)]
+
 // The same seed and number always give the same preparation and the same noise. If no trouble is
 // named, it's left to chance.
 pub fn Bench.new(seed: Int, attempt_number: Int, trouble: Trouble?) -> Bench {
   var rng = random.stream(seed, attempt_number)
   drawn = if rng.chance(chance_of_trouble) {
-    Trouble.all[rng.below(Trouble.all.size)]
+    troubles_by_chance[rng.below(troubles_by_chance.size)]
   } else {
     :ideal
   }

@@ -21,8 +21,11 @@ pub type Trouble =
   | leaky_cell      // the cell opens, but is unhealthy
   | sparks          // static clips or spoils some pulses
   | static_storm    // in the tissue, static clips every pulse
+  | resealing_cell  // the membrane closes again, 20 s after each opening
+  | drifting_cell   // once the cell has been open for 20 s, its access rises by half
+  | dying_cell      // once the cell has been open for 20 s, it's gone and the seal is torn
 
-type Tip = free | touching | open | torn
+type Tip = free | touching | open | resealed | torn
 
 pub type Preparation {
   pub readonly trouble: Trouble,
@@ -41,6 +44,7 @@ pub type Preparation {
   pub readonly seal: F64 = 0.0,  // what the cell adds to the pipette's resistance
   strain_seconds: F64 = 0.0,
   debris_pulses: Int = 0,
+  open_pulses: Int = 0,  // since the cell last opened
 }
 
 const pulse_seconds = 1.0 / F64(pulses_per_second)
@@ -55,6 +59,13 @@ const rise_per_micrometer = 0.025
 const piercing_dimple = 12.0
 
 const rupture_seconds = 0.15
+
+// An open cell's trouble begins after this long.
+const sound_pulses = 20 * pulses_per_second
+
+// A drifting cell's access rises by this share, over this long.
+const drift = 0.5
+const drift_pulses = 16 * pulses_per_second
 
 pub fn Preparation.new(trouble: Trouble, edit rng: random.Rng) -> Preparation {
   pipette = match trouble {
@@ -99,8 +110,13 @@ pub fn Preparation.advance(
   @depth = F64(depth)
   match @tip {
     :free | :touching if pressure > 0 => @approach(pressure, edit rng)
-    :touching => @form_seal(F64(-pressure))
-    :free | :open | :torn => {}
+    :touching => {
+      @form_seal(F64(-pressure))
+      @strain(F64(-pressure))
+    }
+    :resealed => @strain(F64(-pressure))
+    :open => @age()
+    :free | :torn => {}
   }
 
   if @debris_pulses > 0 {
@@ -129,15 +145,33 @@ fn Preparation.approach(edit self, pressure: Millibars, edit rng: random.Rng) {
 fn Preparation.form_seal(edit self, suction: F64) {
   growth_per_second = @stickiness * (0.15 + min(suction, 60.0) / 30.0 + min(@seal * 5.0, 0.5))
   @seal *= 1.0 + growth_per_second * (1.0 - @seal / @tightest_seal) * pulse_seconds
+}
 
+// Enough suction for long enough opens the membrane.
+fn Preparation.strain(edit self, suction: F64) {
   @strain_seconds = if suction >= @rupture_suction { @strain_seconds + pulse_seconds } else { 0.0 }
   if @strain_seconds < rupture_seconds { return }
-  if @trouble is :fragile_seal {
-    @tip = :torn
-    @seal = 0.04
-  } else {
-    @tip = :open
-  }
+  @strain_seconds = 0.0
+  @open_pulses = 0
+  if @trouble is :fragile_seal { @tear() } else { @tip = :open }
+}
+
+fn Preparation.age(edit self) {
+  @open_pulses += 1
+  if @open_pulses < sound_pulses { return }
+  if @trouble is :resealing_cell { @tip = :resealed }
+  if @trouble is :dying_cell { @tear() }
+}
+
+fn Preparation.tear(edit self) {
+  @tip = :torn
+  @seal = 0.04
+}
+
+fn Preparation.open_cell(self) -> Cell {
+  if @trouble is not :drifting_cell { return @cell }
+  progress = F64((@open_pulses - sound_pulses).clamp(0, drift_pulses)) / F64(drift_pulses)
+  Cell { ..@cell, access: @cell.access * (1.0 + drift * progress) }
 }
 
 fn Preparation.circuit(self) -> Circuit {
@@ -150,7 +184,7 @@ fn Preparation.circuit(self) -> Circuit {
     leak: @pipette * obstruction + @seal,
     pipette_capacitance: @wall_capacitance + @depth / 1000.0,
     electrode_voltage: @electrode_voltage,
-    cell: if @tip is :open { @cell } else { none },
+    cell: if @tip is :open { @open_cell() } else { none },
     noise: @noise,
   }
 }
