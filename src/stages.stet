@@ -118,7 +118,7 @@ fn judge_opening(estimate: Estimate) -> Verdict {
 
 // The resistance falls both when a cell opens and when a seal tears, but only a cell has
 // capacitance.
-fn has_lost_seal(estimate: Estimate) -> Bool {
+pub fn has_lost_seal(estimate: Estimate) -> Bool {
   estimate.resistance < seal_lost_below and not shows_cell(estimate)
 }
 

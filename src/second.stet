@@ -1,0 +1,32 @@
+// Says whether one second of a hold can be used, from that second's own pulses.
+import ./quality { median }
+import ./reading { Estimate, Reading }
+import ./stages { has_lost_seal, shows_cell }
+import ./suction { Strength }
+import ./units { Kilohms }
+
+// A second gets the first of these that fits.
+pub type Word = unclear | lost | closed | leaky | drifted | usable
+
+pub data Second {
+  word: Word,
+  access: Kilohms? = none,  // the median, if it's leaky, drifted or usable
+  suction: Strength = 0,    // the strongest that any of its pulses had
+}
+
+const min_clean_pulses = 20
+const max_holding_picoamps = 300
+const max_drift_percent = 20
+
+pub fn judge(readings: [Reading], reported_access: Kilohms) -> Second {
+  clean = readings.filter_map(reading => if reading is :clean(found) { found } else { none })
+  if clean.size < min_clean_pulses { return Second { word: :unclear } }
+  if clean.any(pulse => has_lost_seal(pulse)) { return Second { word: :lost } }
+  if not clean.all(pulse => shows_cell(pulse)) { return Second { word: :closed } }
+
+  holding_current = median(clean.map(pulse => pulse.holding_current))
+  access = median(clean.map(pulse => pulse.membrane?.access else panic("each shows the cell")))
+  if holding_current.abs() > max_holding_picoamps { return Second { word: :leaky, access } }
+  has_drifted = (access - reported_access).abs() * 100 > reported_access * max_drift_percent
+  Second { word: if has_drifted { :drifted } else { :usable }, access }
+}
