@@ -1,6 +1,7 @@
 // One attempt to patch a cell. It takes a reading at a time, and says what the rig should do next.
 import ./amplifier { Dials, pulses_per_second }
 import ./history { Observation, has_baseline, is_evidence, is_median, is_run, pulses_to_pass }
+import ./hold
 import ./quality { Report }
 import ./reading { Estimate, Reading }
 import ./rig { Depth, Site, parked_depth }
@@ -10,7 +11,7 @@ import ./tuning
 import ./units { Kilohms, Micrometers, Millibars }
 
 // The pipette goes straight down to `start_depth`, and hunts for a cell from there.
-pub data Plan { site: Site, start_depth: Depth, depth_limit: Depth }
+pub data Plan { site: Site, start_depth: Depth, depth_limit: Depth, hold: hold.Length? = none }
   where start_depth <= depth_limit
 
 pub type Outcome = patched(Report) | abandoned(Reason)

@@ -1,6 +1,7 @@
 // Runs an attempt on the rig. Nothing else moves the pipette or sets its pressure.
 import ./amplifier { Amplifier }
 import ./attempt { Attempt, Outcome, Plan }
+import ./hold { Hold }
 import ./reading { Reading }
 import ./rig { Positioner, Valve, parked_depth }
 import ./stages { Stage }
@@ -9,15 +10,19 @@ import ./units { Micrometers, Millibars }
 // One test pulse, and the state of the rig as it was made. They're numbered from 1.
 pub data Pulse {
   number: Int,
-  stage: Stage,
+  stage: Stage?,  // none in a hold, which comes after the last stage
   depth: Micrometers,
   pressure: Millibars,
   dials: amplifier.Dials,
   reading: Reading,
 }
 
-// Calls `watch` with each pulse, and with the attempt once it has taken that pulse in.
-pub fn run(plan: Plan, watch: fn(Pulse, Attempt)) -> Outcome {
+// There's a hold if the plan has one and the cell was patched.
+pub data Ending { outcome: Outcome, hold: Hold? }
+
+// Calls `watch` with each pulse, and with the attempt once it has taken that pulse in. A hold's
+// pulses leave the attempt as it was.
+pub fn run(plan: Plan, watch: fn(Pulse, Attempt)) -> Ending {
   // **The depth limit.**
   claim before Positioner.move_to_depth(depth) { depth <= plan.depth_limit }
 
@@ -26,10 +31,11 @@ pub fn run(plan: Plan, watch: fn(Pulse, Attempt)) -> Outcome {
     last Positioner.move_to_depth(depth) returned _ and depth < 0
   }
 
-  // Between the first withdrawal and the last, the rig does nothing but make the attempt's pulses.
-  claim never uses Valve except [make_pulse, withdraw]
+  // Between the first withdrawal and the last, the rig does nothing but make the attempt's pulses,
+  // and then the hold's.
+  claim never uses Valve except [make_pulse, make_hold_pulse, withdraw]
   claim never uses Positioner.move_to_depth except [make_pulse, withdraw]
-  claim never uses Amplifier except [make_pulse]
+  claim never uses Amplifier except [make_pulse, make_hold_pulse]
   claim before make_pulse(attempt, _) {
     withdraw.calls.size == 1 and attempt.plan == plan and attempt.outcome is none
   }
@@ -47,7 +53,7 @@ pub fn run(plan: Plan, watch: fn(Pulse, Attempt)) -> Outcome {
       and make_pulse.calls.size == Attempt.observe.calls.size + 1
   }
 
-  claim any Attempt.observe(attempt, _) returned _ { attempt.outcome == result }
+  claim any Attempt.observe(attempt, _) returned _ { attempt.outcome == result.outcome }
 
   // **A safe ending,** after a limited number of pulses.
   claim before make_pulse(attempt, _) { attempt.seen.size < Attempt.new(plan).most_pulses_left() }
@@ -63,8 +69,14 @@ pub fn run(plan: Plan, watch: fn(Pulse, Attempt)) -> Outcome {
     invariant attempt.seen.size + attempt.most_pulses_left() <= Attempt.new(plan).most_pulses_left()
 
     if attempt.outcome is some(outcome) {
+      var held: Hold? = none
+      if outcome is :patched(report) and plan.hold is some(length) {
+        hold = Hold.new(length, report.membrane.access, attempt.dials)
+        held = hold_cell(hold, attempt.depth, number, pulse => watch(pulse, attempt))
+      }
+
       withdraw()
-      return outcome
+      return Ending { outcome, hold: held }
     }
 
     number += 1
@@ -114,6 +126,33 @@ fn make_pulse(attempt: Attempt, number: Int) -> Pulse {
     pressure,
     dials: attempt.dials,
     reading: reading.read(sweep, attempt.dials.range),
+  }
+}
+
+// The pipette is at `depth`, and has made `pulses_before` pulses. Returns the hold once it's over.
+fn hold_cell(take start: Hold, depth: Micrometers, pulses_before: Int, watch: fn(Pulse)) -> Hold {
+  var hold = start, number = pulses_before
+  while not hold.is_over() {
+    number += 1
+    pulse = make_hold_pulse(hold, depth, number)
+    hold.observe(pulse.reading)
+    watch(pulse)
+  }
+
+  hold
+}
+
+fn make_hold_pulse(hold: Hold, depth: Micrometers, number: Int) -> Pulse {
+  pressure = hold.pressure()
+  Valve.set_pressure(pressure)
+  sweep = Amplifier.test_pulse(hold.dials)
+  Pulse {
+    number,
+    stage: none,
+    depth,
+    pressure,
+    dials: hold.dials,
+    reading: reading.read(sweep, hold.dials.range),
   }
 }
 

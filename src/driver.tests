@@ -48,7 +48,7 @@ Witness is Amplifier {
 fn run_on(take bench: Bench, chosen: Plan = plan) -> (Outcome, Bench) {
   var witness = Witness { bench, depth_limit: chosen.depth_limit }
   outcome = with Positioner, Valve, Amplifier = edit witness {
-    run(chosen, (_, _) => {})
+    run(chosen, (_, _) => {}).outcome
   }
 
   (outcome, witness.bench)
@@ -70,7 +70,7 @@ test "a report's seal is what the simulated seal was in the last second before i
   outcome = with Positioner, Valve, Amplifier = edit witness {
     run(plan, (pulse, _) => if pulse.reading is :clean(found) and found.membrane is none {
       unopened.push(pulse.number)
-    })
+    }).outcome
   }
 
   :patched(report) = outcome else panic("the attempt ended with {outcome}")
@@ -119,4 +119,66 @@ test "a pipette that was left in the tissue is withdrawn before it moves across"
   var bench = Bench.new(1, 1, :broken_tip)
   bench.move_to_depth(200)
   expect run_on(bench).1.site == plan.site
+}
+
+data Watched { ending: Ending, pulses: List<Pulse>, bench: Bench }
+
+fn run_holding(seed: Int, trouble: Trouble, length: hold.Length?) -> Watched {
+  var witness = Witness { bench: Bench.new(seed, 1, trouble), depth_limit: plan.depth_limit }
+  var pulses = List<Pulse>()
+  ending = with Positioner, Valve, Amplifier = edit witness {
+    run(Plan { ..plan, hold: length }, (pulse, _) => pulses.push(pulse))
+  }
+
+  expect witness.bench.depth < 0 and witness.bench.pressure == 0
+  Watched { ending, pulses, bench: witness.bench }
+}
+
+test "a hold follows a patched cell's last pulse, and changes nothing before it" {
+  trouble = each(Trouble.all)
+  unheld = run_holding(1, trouble, none)
+  held = run_holding(1, trouble, 2)
+  is_patched = unheld.ending.outcome is :patched(_)
+  expect unheld.ending.hold is none and (held.ending.hold is not none) == is_patched
+  expect held.ending.outcome == unheld.ending.outcome
+
+  count = unheld.pulses.size
+  last = unheld.pulses[count - 1]
+  expect held.pulses[..count] == unheld.pulses
+  expect held.pulses.size == count + if is_patched { 50 } else { 0 }
+  for at, pulse in held.pulses[count..] {
+    expect pulse.number == count + at + 1 and pulse.stage is none and pulse.depth == last.depth
+    expect pulse.dials == Dials { ..last.dials, range: pulse.dials.range, holding: -70_000 }
+  }
+}
+
+test "a hold's seconds tell what really happened to the cell" (seed: u16) {
+  trouble = [:ideal, :resealing_cell, :drifting_cell, Trouble.dying_cell][seed % 4]
+  watched = run_holding(seed, trouble, 36)
+  hold = watched.ending.hold else panic("the attempt ended with {watched.ending.outcome}")
+  stretches = hold.seconds.chunks_by(judged => judged.word)
+
+  // The cell has been open for about 1.4 s when its hold starts.
+  found = stretches.map(stretch => (stretch[0].word, stretch.size))
+  true_access = watched.bench.preparation.cell.access * 1.0e6
+  match trouble {
+    :resealing_cell => {
+      // It needs the burst that first opened it, and the second of that burst is still closed.
+      closed = stretches[1]
+      strongest = closed[closed.size - 1].suction
+      opening = watched.pulses.filter(pulse => pulse.stage is :opening)
+      expect opening.map(pulse => pulse.pressure).min() == -strongest
+      size = 3 + (strongest - 100) / 20
+      expect found == [(:usable, 18), (:closed, size), (:usable, 18 - size)]
+    }
+    :drifting_cell => {
+      expect found == [(:usable, 25), (:drifted, 11)]
+      expect hold.seconds[35].access is some(access)
+        and truth.is_within(4.0, access, true_access * 1.5)
+    }
+    :dying_cell => expect found == [(:usable, 18), (:lost, 18)]
+    else => expect found == [(:usable, 36)]
+  }
+
+  expect hold.seconds[17].access is some(access) and truth.is_within(4.0, access, true_access)
 }

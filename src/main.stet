@@ -95,7 +95,7 @@ fn make_attempt(
   plan = plan_for(number, options)
   var bench = Bench.new(options.seed, number, options.trouble), narrator = Narrator.new()
   output.tell(story.heading(number, plan), options)
-  outcome = with Positioner, Valve, Amplifier = edit bench, Amplifier = edit stopwatch {
+  ending = with Positioner, Valve, Amplifier = edit bench, Amplifier = edit stopwatch {
     driver.run(plan, (pulse, attempt) => {
       if options.csv { Console.print(pulse_log.row(number, pulse)) }
       if narrator.line_for(pulse, attempt) is some(line) { output.tell(line, options) }
@@ -103,8 +103,8 @@ fn make_attempt(
   }
 
   stopwatch.stop()
-  output.tell(narrator.ending(outcome), options)
-  outcome
+  output.tell(narrator.ending(ending.outcome), options)
+  ending.outcome
 }
 
 fn main() -> u8 {

@@ -86,7 +86,7 @@ fn run_with(seed: Int, mishap: Mishap?, sound_pulses: Int) -> Run {
   preparation = Preparation.new(:ideal, edit rng)
   var faulty = FaultyRig { preparation, rng, mishap, sound_pulses }
   outcome = with Positioner, Valve, Amplifier = edit faulty {
-    driver.run(plan, (pulse, _) => if pulse.number > sound_pulses { pulses.push(pulse) })
+    driver.run(plan, (pulse, _) => if pulse.number > sound_pulses { pulses.push(pulse) }).outcome
   }
 
   expect faulty.depth < 0 and faulty.pressure == 0

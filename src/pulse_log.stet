@@ -6,7 +6,8 @@ pub const header: Str = "attempt,ms,stage,depth_um,pressure_mbar,holding_uv,rang
 
 pub fn row(attempt_number: Int, pulse: Pulse) -> Text {
   milliseconds = pulse.number * 1000 / pulses_per_second
-  state = "{pulse.stage},{pulse.depth},{pulse.pressure},{pulse.dials.holding},{pulse.dials.range}"
+  stage = pulse.stage?.name else "hold"
+  state = "{stage},{pulse.depth},{pulse.pressure},{pulse.dials.holding},{pulse.dials.range}"
   found = match pulse.reading {
     :clean(estimate) => {
       cell = estimate.membrane.map(membrane => "{membrane.access},{membrane.capacitance}") else ","

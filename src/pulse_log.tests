@@ -13,4 +13,10 @@ test row_with {
   :unreadable          => "2,1040,opening,140,-100,-70000,narrow,unreadable,,,,"
 }
 
+test "a hold's pulses have a stage of their own" {
+  dials = amplifier.Dials { holding: -70_000 }
+  pulse = Pulse { number: 900, stage: none, depth: 140, pressure: 0, dials, reading: :clipped }
+  expect row(1, pulse) == "1,36000,hold,140,0,-70000,wide,clipped,,,,"
+}
+
 expect header.count(",") == row_with(:clipped).count(",")

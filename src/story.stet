@@ -20,13 +20,15 @@ pub type Narrator {
 
 pub fn Narrator.new() -> Narrator { Narrator {} }
 
-// Returns a line if this pulse brought news.
+// Returns a line if this pulse brought news. A hold's pulses are no part of the story or its
+// counts.
 pub fn Narrator.line_for(edit self, pulse: Pulse, attempt: Attempt) -> Text? {
+  stage = try pulse.stage
   @pulses += 1
   @clipped += Int(pulse.reading is :clipped)
   @unreadable += Int(pulse.reading is :unreadable)
 
-  if attempt.stage != pulse.stage { return @timed(try news_of_stage(attempt)) }
+  if attempt.stage != stage { return @timed(try news_of_stage(attempt)) }
   if attempt.pressure() >= @strongest { return none }
   @strongest = attempt.pressure()
   if attempt.stage is :opening { return @timed("burst of suction at {@strongest} mbar") }
