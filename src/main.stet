@@ -1,10 +1,11 @@
-// autopatch: lowers a simulated pipette onto a cell, seals it and opens it.
+// autopatch: lowers a simulated pipette onto a cell, seals it, opens it and may hold it.
 import cli
 import system { Stdout }
 import unix { Stderr }
 import ./amplifier { Amplifier }
-import ./attempt { Outcome, Plan }
-import ./driver
+import ./attempt { Plan }
+import ./driver { Ending }
+import ./hold
 import ./pulse_log
 import ./rig { Depth, Positioner, Site, Valve }
 import ./simulator/bench { Bench }
@@ -36,6 +37,7 @@ data Options {
   start_depth: Depth = 100,  // where the hunt for a cell starts, in µm below the surface
   depth_limit: Depth = 300,  // the deepest that the pipette may go, in µm
   trouble: Trouble?,         // what's wrong in every attempt, instead of leaving that to chance
+  hold: hold.Length?,        // hold each patched cell this long, and say which seconds are usable
   csv: Bool,                 // print every test pulse as CSV, and the story on standard error
   timing: Bool,              // say on standard error how long the pulses took to fit
 } where start_depth <= depth_limit, "--start-depth is beyond --depth-limit"
@@ -44,7 +46,8 @@ Options is cli.Cli {
   attempts as "-n --attempts N",
   start_depth as "--start-depth MICRONS",
   depth_limit as "--depth-limit MICRONS",
-  trouble as "--trouble"
+  trouble as "--trouble",
+  hold as "--hold SECONDS"
 }
 
 type Count = Int where it >= 1
@@ -61,6 +64,7 @@ fn plan_for(attempt_number: Count, options: Options) -> Plan {
     },
     start_depth: options.start_depth,
     depth_limit: options.depth_limit,
+    hold: options.hold,
   }
 }
 
@@ -87,7 +91,7 @@ fn make_attempt(
   options: Options,
   edit stopwatch: Stopwatch,
   edit output: Output,
-) -> Outcome {
+) -> Ending {
   claim driver.run.calls.size == 1
   claim output.is_whole
     == (old output.is_whole and every Stderr.write(_) returned answer { answer is :done })
@@ -103,8 +107,11 @@ fn make_attempt(
   }
 
   stopwatch.stop()
-  output.tell(narrator.ending(ending.outcome), options)
-  ending.outcome
+  output.tell(
+    narrator.ending(ending.outcome) + (ending.hold.map(story.account_of) else ""),
+    options,
+  )
+  ending
 }
 
 fn main() -> u8 {
@@ -128,15 +135,18 @@ fn main() -> u8 {
 
   options = cli.read<Options>("autopatch") catch e { return cli.report(e) }
   if options.csv { Console.print(pulse_log.header) }
-  var patched = 0, stopwatch = Stopwatch.new(), output = Output {}
+  var patched = 0, all_usable = 0, stopwatch = Stopwatch.new(), output = Output {}
   for number in 1..=options.attempts {
     invariant driver.run.calls.size == number - 1
     invariant output.is_whole == every Stderr.write(_) returned answer { answer is :done }
 
-    if make_attempt(number, options, edit stopwatch, edit output) is :patched(_) { patched += 1 }
+    ending = make_attempt(number, options, edit stopwatch, edit output)
+    if ending.outcome is :patched(_) { patched += 1 }
+    if ending.hold is some(held) and held.was_all_usable() { all_usable += 1 }
   }
 
-  output.tell("Patched {patched} of {options.attempts}.", options)
+  holds = if options.hold is none { "" } else { " Usable for the whole hold: {all_usable}." }
+  output.tell("Patched {patched} of {options.attempts}.{holds}", options)
   if options.timing { output.print_error(stopwatch.summary()) }
   output.finish()
   if not output.is_whole { return 101 }

@@ -2,7 +2,9 @@
 import ./amplifier { pulses_per_second }
 import ./attempt { Attempt, Outcome, Plan }
 import ./driver { Pulse }
+import ./hold { Hold }
 import ./quality { Report }
+import ./second { Second }
 import ./tuning
 import ./units { Femtofarads, Kilohms, gigohm, megohm }
 
@@ -44,6 +46,29 @@ pub fn Narrator.ending(self, outcome: Outcome) -> Text {
     :abandoned(reason) =>
       "  Abandoned after {time}: {reason.message}.\n{row("test pulses", set_aside)}"
   }
+}
+
+// Returns the lines that follow a report, with a row for each longest stretch that has one word.
+pub fn account_of(hold: Hold) -> Text {
+  how = if hold.was_cut_short() { "Let go after" } else { "Held for" }
+  var lines = "  {how} {hold.seconds.size} s, with {hold.usable_seconds()} s usable.\n", start = 0
+  for stretch in hold.seconds.chunks_by(judged => judged.word) {
+    lines.add(row("{start} to {start + stretch.size} s", summary_of(stretch)))
+    start += stretch.size
+  }
+
+  lines
+}
+
+fn summary_of(stretch: [Second]) -> Text {
+  last = stretch[stretch.size - 1]
+  var summary = "{last.word}"
+  if last.access is some(access) { summary.add(", access {ohms(access)}") }
+  if stretch.map(judged => judged.suction).max() is some(strongest) and strongest > 0 {
+    summary.add(", suction to {-strongest} mbar")
+  }
+
+  summary
 }
 
 fn Narrator.timed(self, news: Str) -> Text { "{seconds(@pulses).pad_start(8)} s  {news}" }

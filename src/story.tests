@@ -1,5 +1,5 @@
 import ./reading
-import ./samples
+import ./samples { clean, open_cell }
 import ./stages { Reason }
 
 test ohms {
@@ -36,4 +36,30 @@ test "a report prints each part's own grade, and the worse of the two" {
 test "no two reasons are worded alike" {
   endings = Reason.all.map(reason => Narrator.new().ending(:abandoned(reason)))
   expect Set.of(endings).size == Reason.all.size
+}
+
+test "a stretch gives its last second's access, and then its strongest suction" {
+  var hold = Hold.new(12, 15_000, amplifier.Dials {})
+  closed = clean(2_000_000)
+  for (seconds, found) in [
+    (4, closed),
+    (1, open_cell(15_000)),
+    (1, open_cell(16_000)),
+    (2, closed),
+    (1, :clipped),
+    (2, closed),
+    (1, clean(40_000)),
+  ] {
+    for _ in 0..25 * seconds { hold.observe(found) }
+  }
+
+  expect account_of(hold).lines() == [
+    "  Held for 12 s, with 2 s usable.",
+    "    0 to 4 s          closed, suction to -100 mbar",
+    "    4 to 6 s          usable, access 16.0 MΩ, suction to -140 mbar",
+    "    6 to 8 s          closed",
+    "    8 to 9 s          unclear, suction to -100 mbar",
+    "    9 to 11 s         closed",
+    "    11 to 12 s        lost, suction to -100 mbar",
+  ]
 }
