@@ -1,6 +1,7 @@
 // Runs an attempt on the rig. Nothing else moves the pipette or sets its pressure.
-import ./amplifier { Amplifier }
+import ./amplifier { Amplifier, Dials }
 import ./attempt { Attempt, Outcome, Plan }
+import ./history
 import ./hold { Hold }
 import ./reading { Reading }
 import ./rig { Positioner, Valve, parked_depth }
@@ -13,7 +14,7 @@ pub data Pulse {
   stage: Stage?,  // none in a hold, which comes after the last stage
   depth: Micrometers,
   pressure: Millibars,
-  dials: amplifier.Dials,
+  dials: Dials,
   reading: Reading,
 }
 
@@ -54,6 +55,31 @@ pub fn run(plan: Plan, watch: fn(Pulse, Attempt)) -> Ending {
   }
 
   claim any Attempt.observe(attempt, _) returned _ { attempt.outcome == result.outcome }
+
+  // **A hold** is made just when it was asked for and the cell was patched. It's of that cell, at
+  // -70 mV, and only the last withdrawal follows it.
+  claim hold_cell.calls.size == Int(plan.hold is not none and result.outcome is :patched(_))
+  claim before hold_cell(hold, depth, _, _) {
+    withdraw.calls.size == 1
+      and any Attempt.observe(attempt, _) returned _ {
+        attempt.outcome is some(:patched(report))
+          and attempt.has_contact()
+          and depth == attempt.depth
+          and hold.reported_access == report.membrane.access
+          and hold.dials == attempt.dials
+      }
+  }
+
+  claim before hold_cell(hold, _, _, _) {
+    plan.hold == hold.length and hold.seen.size == 0 and hold.dials.holding == -70_000
+  }
+
+  claim before make_pulse(_, _) { hold_cell never called }
+  claim if result.hold is some(held) {
+    last hold_cell(_, _, _, _) returned made and made == held
+  } else {
+    hold_cell never called
+  }
 
   // **A safe ending,** after a limited number of pulses.
   claim before make_pulse(attempt, _) { attempt.seen.size < Attempt.new(plan).most_pulses_left() }
@@ -131,6 +157,35 @@ fn make_pulse(attempt: Attempt, number: Int) -> Pulse {
 
 // The pipette is at `depth`, and has made `pulses_before` pulses. Returns the hold once it's over.
 fn hold_cell(take start: Hold, depth: Micrometers, pulses_before: Int, watch: fn(Pulse)) -> Hold {
+  proved require start.seen.size == 0
+
+  // **A hold never moves the pipette.**
+  claim never uses Positioner
+
+  // **It sucks only straight after a pulse that showed a closed cell behind a tight seal.**
+  claim before Valve.set_pressure(pressure) {
+    pressure == 0
+      or (-340 <= pressure < 0
+        and last reading.read(_, _) returned found
+        and history.shows_closed_cell(found))
+  }
+
+  claim before Amplifier.test_pulse(dials) {
+    dials == Dials { ..old start.dials, range: dials.range }
+  }
+
+  // The hold takes in every pulse that's made, and no other. So its claims are about real ones.
+  claim before make_hold_pulse(hold, _, _) {
+    hold.seen == reading.read.calls.map(call => call.result else :unreadable) and not hold.is_over()
+  }
+
+  claim result.seen == reading.read.calls.map(call => call.result else :unreadable)
+  claim result.length == old start.length and result.reported_access == old start.reported_access
+
+  // **It ends,** when its time is up or its cell is let go.
+  claim Amplifier.test_pulse.calls.size <= 25 * old start.length
+  claim result.is_over()
+
   var hold = start, number = pulses_before
   while not hold.is_over() {
     number += 1
@@ -143,6 +198,19 @@ fn hold_cell(take start: Hold, depth: Micrometers, pulses_before: Int, watch: fn
 }
 
 fn make_hold_pulse(hold: Hold, depth: Micrometers, number: Int) -> Pulse {
+  // As in an attempt, the rig is told just what the hold asks for, and what's logged is what was
+  // done.
+  claim before Valve.set_pressure(pressure) { pressure == hold.pressure() }
+  claim before Amplifier.test_pulse(dials) { dials == hold.dials and Valve.set_pressure called }
+  claim before reading.read(sweep, range) {
+    range == hold.dials.range and last Amplifier.test_pulse(_) returned made and made == sweep
+  }
+
+  claim Amplifier.test_pulse.calls.size == 1
+  claim last reading.read(_, _) returned found and result.reading == found
+  claim result.number == number and result.stage is none and result.depth == depth
+  claim result.pressure == hold.pressure() and result.dials == hold.dials
+
   pressure = hold.pressure()
   Valve.set_pressure(pressure)
   sweep = Amplifier.test_pulse(hold.dials)

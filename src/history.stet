@@ -3,6 +3,7 @@
 // The numbers here are README.md's, written out again on purpose. If they came from stages.stet, a
 // slip there would change the claims too.
 import ./reading { Estimate, Reading }
+import ./second { Second }
 import ./stages { Landmarks, Stage }
 import ./units { Micrometers }
 
@@ -49,11 +50,11 @@ pub spec fn is_baseline(pulses: [Observation], start_depth: Int, baseline: Int) 
   }
 }
 
-// No more than half of the values are on either side of it.
+// No more than half of the values are on either side of it. Of two middle values, it's the greater.
 pub spec fn is_median(values: [Int], middle: Int) -> Bool {
   values.has(middle)
     and 2 * values.count(value => value < middle) <= values.size
-    and 2 * values.count(value => value > middle) <= values.size
+    and 2 * values.count(value => value > middle) < values.size
 }
 
 pub spec fn resistances(pulses: [Observation]) -> [Int] {
@@ -159,4 +160,67 @@ spec fn is_sought(estimate: Estimate, stage: Stage, landmarks: Landmarks) -> Boo
 
 pub spec fn has_cell(estimate: Estimate) -> Bool {
   estimate.membrane is some(membrane) and membrane.capacitance >= 5000
+}
+
+// The rest is about a hold.
+
+pub spec fn clean_estimates(readings: [Reading]) -> [Estimate] {
+  readings.filter_map(reading => if reading is :clean(estimate) { estimate } else { none })
+}
+
+// A second with these pulses has the first word that fits, and its median access if it shows the
+// cell.
+pub spec fn describes(judged: Second, readings: [Reading], reported_access: Int) -> Bool {
+  clean = clean_estimates(readings)
+  if clean.size < 20 { return judged.word is :unclear and judged.access is none }
+  if any pulse in clean { not has_cell(pulse) } {
+    is_lost = any pulse in clean { not has_cell(pulse) and pulse.resistance < 500_000 }
+    return judged.word == (if is_lost { :lost } else { :closed }) and judged.access is none
+  }
+
+  currents = clean.map(pulse => pulse.holding_current)
+  judged.access is some(access)
+    and is_median(clean.map(pulse => pulse.membrane?.access else 0), access)
+    and any current in currents {
+      is_median(currents, current)
+        and if current < -300 or current > 300 {
+          judged.word is :leaky
+        } else if 4 * reported_access <= 5 * access <= 6 * reported_access {
+          judged.word is :usable
+        } else {
+          judged.word is :drifted
+        }
+    }
+}
+
+// What someone who keeps a second's data relies on. At least 20 pulses were clean, all of those
+// showed an open cell, and none of the four limits was broken by more than half of them.
+pub spec fn is_fit_to_use(readings: [Reading], reported_access: Int) -> Bool {
+  clean = clean_estimates(readings)
+  accesses = clean.map(pulse => pulse.membrane?.access else 0)
+  currents = clean.map(pulse => pulse.holding_current)
+  clean.size >= 20
+    and every pulse in clean { has_cell(pulse) }
+    and 2 * accesses.count(access => 5 * access < 4 * reported_access) <= clean.size
+    and 2 * accesses.count(access => 5 * access > 6 * reported_access) <= clean.size
+    and 2 * currents.count(current => current < -300) <= clean.size
+    and 2 * currents.count(current => current > 300) <= clean.size
+}
+
+// It was clean, and showed neither an open cell nor a lost seal.
+pub spec fn shows_closed_cell(reading: Reading) -> Bool {
+  reading is :clean(estimate) and estimate.resistance >= 500_000 and not has_cell(estimate)
+}
+
+// Exactly the last `count` seconds in a row were closed.
+pub spec fn has_been_closed_for(seconds: [Second], count: Int) -> Bool {
+  0 <= count <= seconds.size
+    and every at in seconds.size - count..seconds.size { seconds[at].word is :closed }
+    and (count == seconds.size or seconds[seconds.size - count - 1].word is not :closed)
+}
+
+// None of the last 20 seconds was usable.
+pub spec fn is_spent(seconds: [Second]) -> Bool {
+  seconds.size >= 20
+    and every at in seconds.size - 20..seconds.size { seconds[at].word is not :usable }
 }

@@ -1,6 +1,7 @@
 // The hold of a patched cell. Like an attempt, it takes a reading at a time, and says what the rig
 // should do next. It has no depth to ask for.
 import ./amplifier { Dials, pulses_per_second }
+import ./history
 import ./reading { Reading }
 import ./second { Second, Word }
 import ./stages { has_lost_seal, shows_cell }
@@ -16,6 +17,9 @@ pub type Hold {
   pub readonly dials: Dials,
   pub readonly seconds: List<Second> = [],
 
+  // Every pulse so far, for the claims.
+  pub readonly seen: ProofOnly<List<Reading>> = proof_only([]),
+
   // The latest pulse was clean, and showed a tight seal with no open cell behind it.
   looks_closed: Bool = false,
 
@@ -23,6 +27,20 @@ pub type Hold {
   readings: List<Reading> = [],
   strongest: Strength = 0,
 }
+  claim @readings.size < 25 and @seen.size == 25 * @seconds.size + @readings.size
+  claim @seen.size <= 25 * @length
+  claim @readings == @seen[25 * @seconds.size..]
+  claim @looks_closed == (@seen.size > 0 and history.shows_closed_cell(@seen[@seen.size - 1]))
+
+  // **Each second is judged by its own 25 pulses,** and against the report.
+  claim every at, judged in @seconds {
+    history.describes(judged, @seen[25 * at..25 * at + 25], @reported_access)
+  }
+  claim every at, judged in @seconds {
+    if judged.word is :usable {
+      history.is_fit_to_use(@seen[25 * at..25 * at + 25], @reported_access)
+    }
+  }
 
 const closed_seconds_before_bursts = 2
 const unusable_seconds_to_let_go = 20
@@ -32,6 +50,8 @@ pub fn Hold.new(length: Length, reported_access: Kilohms, dials: Dials) -> Hold 
 }
 
 pub fn Hold.is_over(self) -> Bool {
+  claim result == (@seconds.size == @length or history.is_spent(@seconds))
+
   @seconds.size >= @length or @in_a_row(word => word is not :usable) >= unusable_seconds_to_let_go
 }
 
@@ -43,6 +63,23 @@ pub fn Hold.was_all_usable(self) -> Bool { @usable_seconds() == @length }
 
 // A cell that stays closed gets the opening's bursts again.
 pub fn Hold.pressure(self) -> Millibars {
+  claim never panics
+
+  // **No suction on a cell that's open, lost or unseen.**
+  claim -340 <= result <= 0
+  claim if result < 0 {
+    @seen.size > 0 and history.shows_closed_cell(@seen[@seen.size - 1])
+  }
+
+  // Otherwise, the bursts follow the 2nd, 4th, … 14th closed second in a row.
+  claim every count in 0..=@seconds.size {
+    if history.has_been_closed_for(@seconds, count) {
+      is_due = 2 <= count <= 14 and count % 2 == 0 and @seen.size % 25 < 10
+      is_on = is_due and history.shows_closed_cell(@seen[@seen.size - 1])
+      result == if is_on { -100 - 20 * (count - 2) } else { 0 }
+    }
+  }
+
   bursting_seconds = @in_a_row(word => word is :closed) - closed_seconds_before_bursts
   if bursting_seconds < 0 or not @looks_closed { return 0 }
   -suction.burst_strength(bursting_seconds * pulses_per_second + @readings.size)
@@ -52,10 +89,17 @@ pub fn Hold.pressure(self) -> Millibars {
 pub fn Hold.observe(edit self, reading: Reading) {
   require not @is_over()
 
+  claim @seen == old @seen + [reading]
+  claim @length == old @length and @reported_access == old @reported_access
+  claim @dials == Dials { ..old @dials, range: @dials.range }
+  claim terminates
+  claim never panics
+
   @strongest = max(@strongest, -@pressure())
   @dials = tuning.retune(@dials, :assessment, reading)
   @looks_closed = reading is :clean(found) and not shows_cell(found) and not has_lost_seal(found)
   @readings.push(reading)
+  @seen = proof_only(@seen + [reading])
   if @readings.size < pulses_per_second { return }
 
   @seconds.push(Second { ..second.judge(@readings, @reported_access), suction: @strongest })

@@ -18,10 +18,12 @@ claim never uses Positioner except [driver.run]
 claim never uses Valve except [driver.run]
 claim never uses Amplifier except [driver.run]
 
-// They're about its plan, which has the depths that the user gave.
+// They're about its plan, which has the depths and the hold that the user gave.
 claim before driver.run(plan, _) {
   any cli.read<Options>(_, _, _, _, _) returned options {
-    plan.start_depth == options.start_depth and plan.depth_limit == options.depth_limit
+    plan.start_depth == options.start_depth
+      and plan.depth_limit == options.depth_limit
+      and plan.hold == options.hold
   }
 }
 
@@ -76,6 +78,8 @@ fn Output.print_error(edit self, text: Str) {
 }
 
 fn Output.tell(edit self, text: Str, options: Options) {
+  claim @is_whole == (old @is_whole and every Stderr.write(_) returned answer { answer is :done })
+
   if options.csv { @print_error(text) } else { Console.print(text) }
 }
 
@@ -100,18 +104,30 @@ fn make_attempt(
   var bench = Bench.new(options.seed, number, options.trouble), narrator = Narrator.new()
   output.tell(story.heading(number, plan), options)
   ending = with Positioner, Valve, Amplifier = edit bench, Amplifier = edit stopwatch {
-    driver.run(plan, (pulse, attempt) => {
-      if options.csv { Console.print(pulse_log.row(number, pulse)) }
-      if narrator.line_for(pulse, attempt) is some(line) { output.tell(line, options) }
-    })
+    run_aloud(number, plan, options, edit narrator, edit output)
   }
 
   stopwatch.stop()
-  output.tell(
-    narrator.ending(ending.outcome) + (ending.hold.map(story.account_of) else ""),
-    options,
-  )
+  account = ending.hold.map(story.account_of) else ""
+  output.tell(narrator.ending(ending.outcome) + account, options)
   ending
+}
+
+// Runs the plan on the rig, and prints each pulse's row and news as it goes.
+fn run_aloud(
+  number: Count,
+  plan: Plan,
+  options: Options,
+  edit narrator: Narrator,
+  edit output: Output,
+) -> Ending {
+  claim output.is_whole
+    == (old output.is_whole and every Stderr.write(_) returned answer { answer is :done })
+
+  driver.run(plan, (pulse, attempt) => {
+    if options.csv { Console.print(pulse_log.row(number, pulse)) }
+    if narrator.line_for(pulse, attempt) is some(line) { output.tell(line, options) }
+  })
 }
 
 fn main() -> u8 {

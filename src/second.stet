@@ -1,4 +1,5 @@
 // Says whether one second of a hold can be used, from that second's own pulses.
+import ./history
 import ./quality { median }
 import ./reading { Estimate, Reading }
 import ./stages { has_lost_seal, shows_cell }
@@ -19,6 +20,11 @@ const max_holding_picoamps = 300
 const max_drift_percent = 20
 
 pub fn judge(readings: [Reading], reported_access: Kilohms) -> Second {
+  claim history.describes(result, readings, reported_access)
+
+  // **No bad second is called usable.**
+  claim if result.word is :usable { history.is_fit_to_use(readings, reported_access) }
+
   clean = readings.filter_map(reading => if reading is :clean(found) { found } else { none })
   if clean.size < min_clean_pulses { return Second { word: :unclear } }
   if clean.any(pulse => has_lost_seal(pulse)) { return Second { word: :lost } }
