@@ -4,7 +4,9 @@ import random
 import ./amplifier { Amplifier, Dials, Sweep, sweep_samples }
 import ./attempt { Outcome, Plan }
 import ./driver { Pulse }
+import ./hold { Hold, Length }
 import ./rig { Positioner, Site, Valve }
+import ./second { Word }
 import ./simulator/circuit { Circuit, Spark }
 import ./simulator/preparation { Preparation }
 import ./stages { Reason, Stage }
@@ -79,18 +81,20 @@ FaultyRig is Amplifier {
 }
 
 // `pulses` are those from the mishap on.
-data Run { outcome: Outcome, pulses: List<Pulse>, preparation: Preparation }
+data Run { outcome: Outcome, hold: Hold?, pulses: List<Pulse>, preparation: Preparation }
 
-fn run_with(seed: Int, mishap: Mishap?, sound_pulses: Int) -> Run {
+fn run_with(seed: Int, mishap: Mishap?, sound_pulses: Int, hold: Length? = none) -> Run {
   var rng = random.new(seed), pulses = List<Pulse>()
   preparation = Preparation.new(:ideal, edit rng)
   var faulty = FaultyRig { preparation, rng, mishap, sound_pulses }
-  outcome = with Positioner, Valve, Amplifier = edit faulty {
-    driver.run(plan, (pulse, _) => if pulse.number > sound_pulses { pulses.push(pulse) }).outcome
+  ending = with Positioner, Valve, Amplifier = edit faulty {
+    driver.run(Plan { ..plan, hold }, (pulse, _) => {
+      if pulse.number > sound_pulses { pulses.push(pulse) }
+    })
   }
 
   expect faulty.depth < 0 and faulty.pressure == 0
-  Run { outcome, pulses, preparation: faulty.preparation }
+  Run { outcome: ending.outcome, hold: ending.hold, pulses, preparation: faulty.preparation }
 }
 
 type Percent = Int where 0 <= it <= 100
@@ -198,4 +202,25 @@ test "readings that never settle end any stage, once its patience runs out" {
   expect run.outcome == :abandoned(reason) and run.pulses.all(pulse => pulse.stage == stage)
   last_depth = run.pulses[run.pulses.size - 1].depth
   expect run.pulses.count(pulse => pulse.depth == last_depth) == seconds * 25
+}
+
+test "whatever befalls a held cell, its report stands and the pipette comes out" {
+  (mishap, word, seconds, strongest) = each(
+    (Mishap.cell_closes, Word.closed, 22, 340),
+    (:cell_falls_off, :lost, 22, 0),
+    (:tip_breaks, :unclear, 22, 0),
+    (:amplifier_dies, :unclear, 22, 0),
+    (:ticking, :unclear, 22, 0),
+    (:flicker, :usable, 30, 0),
+  )
+
+  // It strikes two seconds into the hold.
+  unheld = run_with(1, none, 0)
+  run = run_with(1, mishap, unheld.pulses.size + 50, hold: 30)
+  held = run.hold else panic("the attempt ended with {run.outcome}")
+  expect run.outcome == unheld.outcome
+  expect held.seconds.map(judged => judged.word)
+    == List.filled(2, Word.usable) + List.filled(seconds - 2, word)
+  expect run.pulses.size == 25 * (seconds - 2)
+  expect run.pulses.map(pulse => pulse.pressure).min() == -strongest
 }
