@@ -56,22 +56,14 @@
   travel.
 - Each attempt has a new pipette and new tissue. Sites are 50 µm apart on a grid of 20 by 20, which
   starts again after 400 attempts.
-- `--hold` keeps a patched cell for 1 to 3600 s after its report, at -70 mV. The cell counts as patched
-  however that goes. The story and the report leave out the hold's pulses, but `--timing` covers them,
-  and so does the CSV, as the stage `hold`.
-- A hold's pulses are judged 25 at a time, by the first word that fits: `unclear` (fewer than 20 are
-  clean), `lost` (a clean one shows no open cell and reads below 500 MΩ), `closed` (a clean one shows no
-  open cell), `leaky` (the median holding current is beyond 300 pA), `drifted` (the median access is
-  more than 20% from the report's, even after reopening) or `usable`. An even count's median is the
-  greater middle value.
-- After the 2nd, 4th, … 14th closed second in a row, the next begins with a burst of 10 pulses, at 100,
-  140, … 340 mbar. Any other word, even `unclear`, starts that count again. A pulse of a burst that
-  rule 12 denies its suction isn't made up for, and the rest of the burst goes on.
-- A cell is let go after 20 seconds in a row that aren't usable. If the hold was to end then anyway, it
-  wasn't cut short, and says "Held for".
-- A hold is printed as its longest stretches of one word. A usable, leaky or drifted one gives its last
-  second's median access, and any that really had suction gives its strongest. The last line counts the
-  cells whose every second was usable.
+- The story and the report leave out a hold's pulses, but `--timing` covers them.
+- A reopened cell's access is still compared with its report's.
+- Any word but `closed`, even `unclear`, starts a hold's bursts again from the weakest. A pulse of a
+  burst that rule 12 denies its suction isn't made up for, and the rest of the burst goes on.
+- A hold that was to end anyway with its 20th unusable second says "Held for". One that was cut short
+  says "Let go after".
+- A hold is printed as its longest stretches of one word. Only a usable, leaky or drifted one gives an
+  access. Any that really had suction gives its strongest, even if it's usable.
 - Three troubles are `ideal` until their cell has been open for 20 s, and chance never picks them.
   `resealing-cell` then closes, 20 s after each opening, and opens to the same suction. Its seal doesn't
   grow meanwhile. The access of `drifting-cell` rises evenly by half over 16 s. `dying-cell` is gone,

@@ -2,8 +2,8 @@
 
 Lowers a simulated glass pipette onto a neuron, seals it and opens it. It fits every test pulse's
 decay for resistance and capacitance, cancels the pipette's own, and chooses when to suck, wait or
-give up. Each attempt ends with a quality report or a reason. Time is simulated, so an attempt takes
-milliseconds.
+give up. Each attempt ends with a quality report or a reason. It can then hold the cell, and say which
+seconds of the recording are usable. Time is simulated, so an attempt takes milliseconds.
 
     stet build -o tmp/autopatch
     tmp/autopatch --trouble ideal --seed 5
@@ -64,13 +64,49 @@ There are 25 test pulses a second, each of 10 mV. A stage is passed only by clea
 "Sealed at" gives the seal with which that stage was passed. A report gives the one that the cell
 opened behind, which is usually tighter.
 
+## Holding a cell
+
+`--hold SECONDS` keeps each patched cell for 1 to 3600 s after its report, at -70 mV and without
+moving. The test pulses go on, in a CSV stage named `hold`.
+
+    tmp/autopatch --trouble resealing-cell --seed 4 --hold 30
+
+adds these lines to the report:
+
+      Held for 30 s, with 23 s usable.
+        0 to 18 s         usable, access 17.3 MΩ
+        18 to 25 s        closed, suction to -180 mbar
+        25 to 30 s        usable, access 17.3 MΩ
+
+A row gives the median access of its last second, and its strongest suction. The run's last line then
+counts the cells that were usable for the whole hold. `drifting-cell` and `dying-cell` are two more
+troubles to try.
+
+Each second gets the first word that fits its 25 pulses. Only clean ones count, and an even count's
+median is the greater middle value.
+
+| Word | When |
+|-|-|
+| unclear | Fewer than 20 are clean |
+| lost | Any shows no open cell and reads below 500 MΩ |
+| closed | Any shows no open cell |
+| leaky | The median holding current is beyond 300 pA, either way |
+| drifted | The median access is more than 20% above or below the report's |
+| usable | Otherwise |
+
+After the 2nd, 4th, … 14th closed second in a row, the next begins with a burst of 10 pulses, at 100,
+140, … 340 mbar of suction. After 20 seconds in a row that aren't usable, the cell is let go. It counts
+as patched however its hold goes.
+
 ## Limits
 
+- **A usable second may have a brief fault in it.** Up to 5 of its pulses may be clipped or unreadable,
+  and its access and holding current are judged by their medians.
 - **Debris that stays on the tip may pass for contact,** since resistance alone can't tell it from a
   cell. It then gets 58 s of suction, and the attempt is abandoned because no gigaseal formed.
 - **A tip that breaks at -70 mV may be reported as clipping,** since it can saturate the amplifier.
   It gets no more suction. So if "the amplifier kept clipping" once a seal had begun to form, look at
-  the tip.
+  the tip. In a hold, such a tip gives `unclear` seconds.
 
 ## What's proved
 
@@ -86,8 +122,8 @@ These hold whatever the amplifier records.
 - **Movement.** The pipette moves sideways only while it's above the tissue. It's never sent beyond
   the depth limit that the user gave, and from contact until it's withdrawn it doesn't move at all.
 - **Pressure.** Until contact, each pulse is made at the table's pressure. After it there's never a
-  jet, and suction is at most 60 mbar to seal and 340 to open. There's none in other stages, or
-  straight after a pulse that shows an open cell.
+  jet, and suction is at most 60 mbar to seal and 340 to open. There's none in the table's other
+  stages, or straight after a pulse that shows an open cell.
 - **Clipping.** A pulse counts as clipped exactly when one of its samples is at the converter's
   limit. After a pulse that isn't clean, the next is made at the same depth and without suction.
 - **Stages.** None is skipped. Unless the attempt has been abandoned, each is passed exactly when the
@@ -98,8 +134,16 @@ These hold whatever the amplifier records.
 - **A report's seal** is the median of the latest 25 pulses before the assessment that were clean and
   showed no open cell. There are always 25, and each either read a gigaseal in the seal stage or came
   after that stage was passed.
-- **The ending.** An attempt makes a limited number of pulses. When it ends, with a report or a
-  reason, the pressure goes off and then the pipette comes out of the tissue.
+- **A hold** is made exactly when `--hold` was given and the cell was patched. It never moves the
+  pipette or changes the report. Its pulses are made at -70 mV, with the report's cancellation.
+- **A hold's seconds** each get the word in the table and their median access, from their own 25 pulses
+  and the report's access. So a usable one has at least 20 clean pulses, which all show an open cell, and
+  no limit on access or holding current is broken on one side by more than half of them.
+- **A hold's suction** comes only straight after a clean pulse that read 500 MΩ or more and showed no
+  open cell. Subject to that, the bursts are exactly as above, and otherwise the pressure is 0.
+- **The ending.** An attempt makes a limited number of pulses. A hold ends exactly when its time is up
+  or 20 seconds in a row weren't usable. After the last pulse of either, the pressure goes off and then
+  the pipette comes out of the tissue.
 - **Giving up.** "No cell" is said only at the depth limit, and a stage times out only after its whole
   time in NOTES.md. Any other reason needs a second at a standstill, and a latest pulse that doesn't
   count towards the stage.
@@ -127,7 +171,10 @@ The proofs stop here:
   middle is about half a second before the cell opens, so a seal that's still tightening fast reads
   low. Against the simulated seal as the cell opened, a report is from 45% below to 7% above. In a
   survey of 65,000 ideal cells, three in four were within 4% of it.
-- The grades, and all that's printed. A script tries a real full disk and a closed pipe on each stream.
+- That a closed cell does reopen, and that a hold's words match what the simulated cell did.
+- The grades, and all that's printed. That includes joining a hold's seconds into rows, their strongest
+  suction, and the counts of what was usable. A script tries a real full disk and a closed pipe on each
+  stream.
 - The deadline in real time. The next pulse comes 19.5 ms after a sweep ends, and fitting and deciding
   took about 1 µs on average on one x86-64 server. A script checks the mean, and `--timing` counts
   late pulses.
@@ -141,5 +188,6 @@ The simulator's numbers are plausible, but none of this has been tried on a real
 
 src/driver.stet runs an attempt on the ports in src/rig.stet and src/amplifier.stet, which
 src/simulator/ provides. It turns each sweep into a reading (src/decay.stet, src/reading.stet), and
-src/attempt.stet decides what to do by the rules in src/stages.stet. The claims are worded in the
-terms of src/history.stet, which has its own copy of the stages' numbers.
+src/attempt.stet decides what to do by the rules in src/stages.stet. src/hold.stet does the same for a
+hold, whose seconds src/second.stet judges. The claims are worded in the terms of src/history.stet,
+which has its own copy of the rules' numbers.
