@@ -51,6 +51,7 @@ pub fn Hold.new(length: Length, reported_access: Kilohms, dials: Dials) -> Hold 
 
 pub fn Hold.is_over(self) -> Bool {
   claim result == (@seconds.size == @length or history.is_spent(@seconds))
+  claim never panics
 
   @seconds.size >= @length or @in_a_row(word => word is not :usable) >= unusable_seconds_to_let_go
 }
