@@ -1,10 +1,10 @@
 # Notes
 
 ## Open questions
-- **Is a second usable if a few of its pulses are beyond the limits?** It is, if its medians are within
-  them, since that's how `leaky` and `drifted` are defined. So rule 11 is read as being about medians,
-  and a jump in the access or the holding current that lasts for under half a second goes unmarked.
-  The alternative is to ask it of every clean pulse, which would discard a second for one odd fit.
+- **What if `--deeper-by` would start an attempt beyond `--depth-limit`?** The ticket doesn't say, and
+  rule 3 forbids going there. The whole run is refused before anything moves, with exit code 2, as one
+  with such a `--start-depth` is. So `-n 1000 --deeper-by 1` needs a limit of at least 1099 µm. The
+  alternative is to make the attempts that fit and then stop, which gives fewer than were asked for.
 
 ## Rules that must always hold
 1. There is no suction until a sustained rise in resistance has shown contact, or once that's lost.
@@ -18,11 +18,15 @@
 8. Until contact, every pulse is made with positive pressure, which keeps the tip clean.
 9. A report's seal comes only from clean pulses taken on the sealed cell before it opened.
 10. An exit code of 0 or 1 means that all that the user asked to have printed was written.
-11. A second is called usable only if its own clean pulses show an open cell, within 20% of the
-    report's access and 300 pA.
+11. A second is called usable only if its own clean pulses all show an open cell, their median access
+    is within 20% of the report's, and their median holding current is within 300 pA. One odd access or
+    holding current doesn't discard it.
 12. A hold never moves the pipette, or sucks straight after a pulse that isn't clean or shows an open
     cell or a lost seal. It always ends, with the pressure off and then the pipette withdrawn.
 13. A hold never changes a report, and there's no hold without `--hold`.
+14. An attempt has the same pulses, story, report and hold as the attempt of that number and seed in a
+    run that was given its starting depth as `--start-depth`.
+15. Without `--deeper-by`, or with 0, every attempt starts its hunt at `--start-depth`.
 
 ## Other rules
 - A sustained rise is 25 clean pulses in a row (one second), each at least 10% above the baseline,
@@ -56,6 +60,8 @@
   travel.
 - Each attempt has a new pipette and new tissue. Sites are 50 µm apart on a grid of 20 by 20, which
   starts again after 400 attempts.
+- Each attempt starts its hunt `--deeper-by` µm deeper than the one before did, however that one ended.
+  The depths don't start again with the sites. The last may start at the depth limit itself.
 - The story and the report leave out a hold's pulses, but `--timing` covers them.
 - A reopened cell's access is still compared with its report's.
 - Any word but `closed`, even `unclear`, starts a hold's bursts again from the weakest. A pulse of a
