@@ -18,10 +18,11 @@ claim never uses Positioner except [driver.run]
 claim never uses Valve except [driver.run]
 claim never uses Amplifier except [driver.run]
 
-// They're about its plan, which has the depths and the hold that the user gave.
+// They're about its plan, which has the depths and the hold that the user gave. Each earlier
+// attempt makes its start deeper, however that attempt ended.
 claim before driver.run(plan, _) {
   any cli.read<Options>(_, _, _, _, _) returned options {
-    plan.start_depth == options.start_depth
+    plan.start_depth == options.start_depth + driver.run.calls.size * options.deeper_by
       and plan.depth_limit == options.depth_limit
       and plan.hold == options.hold
   }
@@ -37,16 +38,22 @@ data Options {
   attempts: Count = 1,       // how many attempts to make
   seed: Int = 1,             // the same seed gives the same tissue and the same noise
   start_depth: Depth = 100,  // where the hunt for a cell starts, in µm below the surface
+  deeper_by: Depth = 0,      // start each attempt's hunt this many µm deeper than the last one's
   depth_limit: Depth = 300,  // the deepest that the pipette may go, in µm
   trouble: Trouble?,         // what's wrong in every attempt, instead of leaving that to chance
   hold: hold.Length?,        // hold each patched cell this long, and say which seconds are usable
   csv: Bool,                 // print every test pulse as CSV, and the story on standard error
   timing: Bool,              // say on standard error how long the pulses took to fit
-} where start_depth <= depth_limit, "--start-depth is beyond --depth-limit"
+}
+  where start_depth <= depth_limit, "--start-depth is beyond --depth-limit",
+    // There may be so many attempts that the last one's depth doesn't fit in an Int.
+    start_depth + i128(attempts - 1) * deeper_by <= depth_limit,
+    "--deeper-by would start the last attempt beyond --depth-limit"
 
 Options is cli.Cli {
   attempts as "-n --attempts N",
   start_depth as "--start-depth MICRONS",
+  deeper_by as "--deeper-by MICRONS",
   depth_limit as "--depth-limit MICRONS",
   trouble as "--trouble",
   hold as "--hold SECONDS"
@@ -64,7 +71,7 @@ fn plan_for(attempt_number: Count, options: Options) -> Plan {
       x: position % sites_per_row * site_spacing,
       y: position / sites_per_row * site_spacing,
     },
-    start_depth: options.start_depth,
+    start_depth: options.start_depth + (attempt_number - 1) * options.deeper_by,
     depth_limit: options.depth_limit,
     hold: options.hold,
   }
