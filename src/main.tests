@@ -1078,3 +1078,37 @@ test "the depths don't start again with the sites" {
   (number, x, y, start_depth) = each((1, 0, 0, 100), (400, 950, 950, 1297), (401, 0, 0, 1300))
   expect plan_for(number, options) == Plan { site: Site { x, y }, start_depth, depth_limit: 4000 }
 }
+
+// The depths are small, to keep the descents and the hunts short.
+data Series {
+  seed: Int,
+  trouble: Trouble?,
+  start_depth: Int where 0 <= it <= 60,
+  deeper_by: Int where 0 <= it <= 60,
+  attempts: Int where 2 <= it <= 3,
+}
+
+fn Series.run(self, attempts: Int, depths: Str) -> CommandResult {
+  trouble = @trouble.map(named => " --trouble {named.name.replace("_", "-")}") else ""
+  run_command("-n {attempts} --seed {@seed} {depths} --depth-limit 180 --hold 2 --csv{trouble}")
+}
+
+// Returns an attempt's rows of the CSV, and its story, report and hold.
+fn printed_for(number: Int, result: CommandResult) -> (List<Text>, Text) {
+  rows = result.stdout.lines().filter(row => row.starts_with("{number},"))
+  (rows.map(row => "{row}"), result.stderr.split_text("\n\n")[number - 1])
+}
+
+test "an attempt is the same as in a run that was given its depth as --start-depth" (series: Series)
+    with scenarios {
+  with_tool(() => {
+    depths = "--start-depth {series.start_depth} --deeper-by {series.deeper_by}"
+    deepening = series.run(series.attempts, depths)
+    var depth: Int = series.start_depth
+    for number in 1..=series.attempts {
+      level = series.run(number, "--start-depth {depth}")
+      expect printed_for(number, deepening) == printed_for(number, level)
+      depth += series.deeper_by
+    }
+  })
+}
