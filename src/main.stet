@@ -65,6 +65,11 @@ const site_spacing = 50
 const sites_per_row = 20
 
 fn plan_for(attempt_number: Count, options: Options) -> Plan {
+  proved require attempt_number <= options.attempts
+
+  // A run that was accepted never stops partway at a start that's too deep.
+  claim never panics
+
   position = (attempt_number - 1) % (sites_per_row * sites_per_row)
   Plan {
     site: Site {
@@ -103,6 +108,8 @@ fn make_attempt(
   edit stopwatch: Stopwatch,
   edit output: Output,
 ) -> Ending {
+  proved require number <= options.attempts
+
   claim driver.run.calls.size == 1
   claim output.is_whole
     == (old output.is_whole and every Stderr.write(_) returned answer { answer is :done })

@@ -285,6 +285,7 @@ test "each attempt has a site of its own" with scenarios {
 
 test "the sites start again after 400 attempts, and the depths stay as they were" {
   options = Options {
+    attempts: 1_000_022,
     start_depth: 8,
     depth_limit: 10,
     trouble: none,
