@@ -39,6 +39,7 @@ Other things to try:
     tmp/autopatch --attempts 10                        # with trouble left to chance
     tmp/autopatch --trouble fragile-seal               # --help lists the troubles
     tmp/autopatch --start-depth 50 --depth-limit 80    # in µm below the surface
+    tmp/autopatch --attempts 4 --deeper-by 50          # each attempt starts deeper
     tmp/autopatch --csv > tmp/pulses.csv               # every pulse, for plotting
     tmp/autopatch --attempts 100 --timing              # how long the fits really take
 
@@ -63,6 +64,19 @@ There are 25 test pulses a second, each of 10 mV. A stage is passed only by clea
 
 "Sealed at" gives the seal with which that stage was passed. A report gives the one that the cell
 opened behind, which is usually tighter.
+
+## Comparing layers
+
+`--deeper-by MICRONS` starts each attempt's hunt 0 to 20,000 µm deeper than the one before.
+
+    tmp/autopatch -n 4 --start-depth 40 --deeper-by 60
+
+hunts from 40, 100, 160 and 220 µm. Every attempt counts, even one that's abandoned in the bath, and
+where it found its cell makes no difference to the next. The sites start again after 400 attempts,
+but the depths don't.
+
+All the attempts have the same `--depth-limit`, which is 300 µm by default, so later ones have less
+room to hunt in. If the last would start beyond it, the run is refused as a wrong option.
 
 ## Holding a cell
 
@@ -119,6 +133,8 @@ These hold whatever the amplifier records.
   the baseline, and none to open unless the latest read 500 MΩ or more.
 - **The baseline** is the median of 25 clean pulses in a row at the start depth, which came before
   that rise. It never changes afterwards.
+- **The start depth** of an attempt is `--start-depth`, plus `--deeper-by` for each attempt before it,
+  however those ended. Once the options are accepted, working it out never crashes.
 - **Movement.** The pipette moves sideways only while it's above the tissue. It's never sent beyond
   the depth limit that the user gave, and from contact until it's withdrawn it doesn't move at all.
 - **Pressure.** Until contact, each pulse is made at the table's pressure. After it there's never a
@@ -171,6 +187,8 @@ The proofs stop here:
   middle is about half a second before the cell opens, so a seal that's still tightening fast reads
   low. Against the simulated seal as the cell opened, a report is from 45% below to 7% above. In a
   survey of 65,000 ideal cells, three in four were within 4% of it.
+- That an attempt under `--deeper-by` has the same pulses, story, report and hold as in a run that was
+  given its depth as `--start-depth`, and which runs are refused for starting too deep.
 - That a closed cell does reopen, and that a hold's words match what the simulated cell did.
 - The grades, and all that's printed. That includes joining a hold's seconds into rows, their strongest
   suction, and the counts of what was usable. A script tries a real full disk and a closed pipe on each
