@@ -60,8 +60,7 @@
   travel.
 - Each attempt has a new pipette and new tissue. Sites are 50 µm apart on a grid of 20 by 20, which
   starts again after 400 attempts.
-- Each attempt starts its hunt `--deeper-by` µm deeper than the one before did, however that one ended.
-  The depths don't start again with the sites. The last may start at the depth limit itself.
+- Under `--deeper-by`, the last attempt may start at the depth limit itself.
 - The story and the report leave out a hold's pulses, but `--timing` covers them.
 - A reopened cell's access is still compared with its report's.
 - Any word but `closed`, even `unclear`, starts a hold's bursts again from the weakest. A pulse of a
