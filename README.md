@@ -124,54 +124,62 @@ as patched however its hold goes.
 
 ## What's proved
 
-These hold whatever the amplifier records.
+These hold whatever the amplifier records. A pulse is *clean* if it's neither clipped nor unreadable.
+It *shows an open cell* if it charges 5 pF or more behind the tip. The *baseline* is the pipette's
+resistance in the tissue, before it touches a cell.
 
-- **Contact.** There's no suction until 25 clean pulses in a row of the hunt have each read at least
-  10% above the baseline, all at the depth where the pipette still is. The hunt never steps on from
-  such a pulse, and its steps are 1 µm.
+- **Contact.** There's no suction until the hunt has seen 25 clean pulses in a row at least 10% above
+  the baseline, all at the depth where the pipette still is. The hunt moves 1 µm at a time, and never
+  straight after a pulse that shows such a rise.
 - **A lost cell.** There's no suction to seal if any of the latest 25 pulses read less than 5% above
   the baseline, and none to open unless the latest read 500 MΩ or more.
-- **The baseline** is the median of 25 clean pulses in a row at the start depth, which came before
-  that rise. It never changes afterwards.
+- **The baseline** is the median of 25 clean pulses in a row at the start depth, taken before the rise
+  that shows contact. It never changes afterwards.
 - **The start depth** of an attempt is `--start-depth`, plus `--deeper-by` for each attempt before it,
-  however those ended. Once the options are accepted, working it out never crashes.
+  however those ended. Once the options are accepted, working it out never crashes. The baseline is
+  taken there, but that the hunt then begins there is only tested.
 - **Movement.** The pipette moves sideways only while it's above the tissue. It's never sent beyond
   the depth limit that the user gave, and from contact until it's withdrawn it doesn't move at all.
-- **Pressure.** Until contact, each pulse is made at the table's pressure. After it there's never a
-  jet, and suction is at most 60 mbar to seal and 340 to open. There's none in the table's other
-  stages, or straight after a pulse that shows an open cell.
+- **Pressure.** Until contact, each pulse is made at the pressure in the table of stages. After it the
+  pressure is never positive, and suction is at most 60 mbar to seal and 340 to open. There's none in
+  the table's other stages, or straight after a pulse that shows an open cell. That the opening's suction
+  comes in short bursts, from the weakest up, is only tested.
 - **Clipping.** A pulse counts as clipped exactly when one of its samples is at the converter's
   limit. After a pulse that isn't clean, the next is made at the same depth and without suction.
 - **Stages.** None is skipped. Unless the attempt has been abandoned, each is passed exactly when the
-  table says, by clean pulses in a row that were all taken in that stage and at one depth.
-- **A report** has the medians of the assessment's 25 pulses, which were made at -70 mV. Its pipette
-  is the median of the pulses that passed the bath. The electrode is zeroed only in the bath, and the
-  cancellation changes only there and in the cancel stage.
+  table's last column says, by clean pulses in a row, all taken in that stage and at one depth.
+- **A report** has the medians of the assessment's 25 pulses, which were made at -70 mV. The
+  pipette's resistance is the median of the pulses that passed the bath. The electrode is zeroed only in
+  the bath, and the cancellation changes only there and in the cancel stage.
 - **A report's seal** is the median of the latest 25 pulses before the assessment that were clean and
   showed no open cell. There are always 25, and each either read a gigaseal in the seal stage or came
   after that stage was passed.
 - **A hold** is made exactly when `--hold` was given and the cell was patched. It never moves the
   pipette or changes the report. Its pulses are made at -70 mV, with the report's cancellation.
-- **A hold's seconds** each get the word in the table and their median access, from their own 25 pulses
-  and the report's access. So a usable one has at least 20 clean pulses, which all show an open cell, and
-  no limit on access or holding current is broken on one side by more than half of them.
+- **A hold's seconds** each get the word that the table of words gives for their own 25 pulses. So a
+  usable second has at least 20 clean pulses, which all show an open cell, and their median access and
+  holding current are within that table's limits. Single pulses may be far outside them.
 - **A hold's suction** comes only straight after a clean pulse that read 500 MΩ or more and showed no
-  open cell. Subject to that, the bursts are exactly as above, and otherwise the pressure is 0.
-- **The ending.** An attempt makes a limited number of pulses. A hold ends exactly when its time is up
-  or 20 seconds in a row weren't usable. After the last pulse of either, the pressure goes off and then
-  the pipette comes out of the tissue.
-- **Giving up.** "No cell" is said only at the depth limit, and a stage times out only after its whole
-  time in NOTES.md. Any other reason needs a second at a standstill, and a latest pulse that doesn't
-  count towards the stage.
+  open cell. Apart from that, its bursts are exactly as "Holding a cell" says, with no pressure between.
+- **The ending.** An attempt can't go on making pulses forever, but the proved limit is loose: a minute
+  for each stage and each µm, which comes to hours. A hold ends exactly when its time is up or 20 seconds
+  in a row weren't usable. After the last pulse, the pressure goes off and then the pipette comes out of
+  the tissue.
+- **Giving up.** "No cell" is the reason only at the depth limit. "No gigaseal" needs 60 s of sealing,
+  "wouldn't open" 14 s of opening, and "never settled" 30 s at a standstill. Any other reason needs a
+  second at a standstill, ending in a pulse that doesn't help to pass the stage. That one bad pulse
+  isn't enough, and that each stage gets its whole time, are only tested.
 - **Each pulse** is read and acted on before the next is asked for. That always ends, and never
-  crashes. Reading one never allocates memory, and timing it changes neither its dials nor its sweep.
+  crashes. Reading one never allocates memory, and timing it changes neither the pulse nor its samples.
 - **Lost output.** A run that reaches its end has made all of its attempts. It exits with 0 or 1 if the
   system accepted all that it printed, on standard output and standard error, and otherwise with 101.
+  That 0 means a patched cell, and 1 none, is only tested.
 
 The proofs stop here:
 
 - They're about the commands that the rig is given, and take it that the rig obeys them.
-- They're about the numbers that the fit reads from each sweep. That those are right is only tested.
+- They're about the numbers that the fit reads from each pulse. That those are right, and which pulses
+  are unreadable, are only tested.
 - They start from the options as they were parsed, and don't say what's printed.
 - They don't say that a rise is a cell. Debris can pass for one (see Limits).
 
