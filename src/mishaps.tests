@@ -20,6 +20,7 @@ type Mishap =
   | cell_opens      // the membrane gives way, whatever the pressure
   | cell_closes     // it heals over the tip
   | cell_falls_off  // the tip is left bare
+  | seal_flutters   // it leaks about 1,770 pA for 12 pulses of every 25
   | tip_breaks
   | loose_debris    // it sits on the tip for 1.2 s, and then brushes it once a second
   | stuck_debris    // it stays on the tip
@@ -67,6 +68,7 @@ FaultyRig is Amplifier {
           circuit.cell = none
           circuit.leak = @preparation.pipette
         }
+        :seal_flutters => if since % 25 < 12 { circuit.leak = 0.04 }
         :tip_breaks => circuit.leak = 0.002
         :loose_debris => if since < 30 or since % 25 < 5 { circuit.leak *= 1.3 }
         :stuck_debris => circuit.leak *= 1.3
@@ -208,6 +210,7 @@ test "whatever befalls a held cell, its report stands and the pipette comes out"
   (mishap, word, seconds, strongest) = each(
     (Mishap.cell_closes, Word.closed, 22, 340),
     (:cell_falls_off, :lost, 22, 0),
+    (:seal_flutters, :leaky, 22, 0),
     (:tip_breaks, :unclear, 22, 0),
     (:amplifier_dies, :unclear, 22, 0),
     (:ticking, :unclear, 22, 0),
