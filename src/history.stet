@@ -178,33 +178,24 @@ pub spec fn describes(judged: Second, readings: [Reading], reported_access: Int)
     return judged.word == (if is_lost { :lost } else { :closed }) and judged.access is none
   }
 
-  currents = clean.map(pulse => pulse.holding_current)
+  accesses = clean.map(pulse => pulse.membrane?.access else 0)
+  leaks = clean.count(pulse => not (-300 <= pulse.holding_current <= 300))
+  drifts = accesses.count(access => not (4 * reported_access <= 5 * access <= 6 * reported_access))
   judged.access is some(access)
-    and is_median(clean.map(pulse => pulse.membrane?.access else 0), access)
-    and any current in currents {
-      is_median(currents, current)
-        and if current < -300 or current > 300 {
-          judged.word is :leaky
-        } else if 4 * reported_access <= 5 * access <= 6 * reported_access {
-          judged.word is :usable
-        } else {
-          judged.word is :drifted
-        }
-    }
+    and is_median(accesses, access)
+    and judged.word == (if leaks > 5 { :leaky } else if drifts > 5 { :drifted } else { :usable })
 }
 
-// What someone who keeps a second's data relies on. At least 20 pulses were clean, all of those
-// showed an open cell, and none of the four limits was broken by more than half of them.
+// What someone who keeps a second's data relies on. At least 20 pulses were clean, and all of those
+// showed an open cell. All but 5 had a sound holding current, and all but 5 a sound access.
 pub spec fn is_fit_to_use(readings: [Reading], reported_access: Int) -> Bool {
   clean = clean_estimates(readings)
   accesses = clean.map(pulse => pulse.membrane?.access else 0)
-  currents = clean.map(pulse => pulse.holding_current)
   clean.size >= 20
     and every pulse in clean { has_cell(pulse) }
-    and 2 * accesses.count(access => 5 * access < 4 * reported_access) <= clean.size
-    and 2 * accesses.count(access => 5 * access > 6 * reported_access) <= clean.size
-    and 2 * currents.count(current => current < -300) <= clean.size
-    and 2 * currents.count(current => current > 300) <= clean.size
+    and clean.count(pulse => -300 <= pulse.holding_current <= 300) >= clean.size - 5
+    and accesses.count(access => 4 * reported_access <= 5 * access <= 6 * reported_access)
+      >= clean.size - 5
 }
 
 // It was clean, and showed neither an open cell nor a lost seal.

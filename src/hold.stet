@@ -37,9 +37,8 @@ pub type Hold {
     history.describes(judged, @seen[25 * at..25 * at + 25], @reported_access)
   }
   claim every at, judged in @seconds {
-    if judged.word is :usable {
-      history.is_fit_to_use(@seen[25 * at..25 * at + 25], @reported_access)
-    }
+    (judged.word is :usable)
+      == history.is_fit_to_use(@seen[25 * at..25 * at + 25], @reported_access)
   }
 
 const closed_seconds_before_bursts = 2

@@ -22,8 +22,8 @@ const max_drift_percent = 20
 pub fn judge(readings: [Reading], reported_access: Kilohms) -> Second {
   claim history.describes(result, readings, reported_access)
 
-  // **No bad second is called usable.**
-  claim if result.word is :usable { history.is_fit_to_use(readings, reported_access) }
+  // **No bad second is called usable,** and a few odd pulses never discard a good one.
+  claim (result.word is :usable) == history.is_fit_to_use(readings, reported_access)
 
   clean = readings.filter_map(reading => if reading is :clean(found) { found } else { none })
   if clean.size < min_clean_pulses { return Second { word: :unclear } }
