@@ -18,9 +18,9 @@
 8. Until contact, every pulse is made with positive pressure, which keeps the tip clean.
 9. A report's seal comes only from clean pulses taken on the sealed cell before it opened.
 10. An exit code of 0 or 1 means that all that the user asked to have printed was written.
-11. A second is called usable only if its own clean pulses all show an open cell, their median access
-    is within 20% of the report's, and their median holding current is within 300 pA. One odd access or
-    holding current doesn't discard it.
+11. A second is called usable only if its own clean pulses all show an open cell, at most 5 of them have
+    a holding current beyond 300 pA, and at most 5 an access more than 20% from the report's. Five or
+    fewer of each never discard it.
 12. A hold never moves the pipette, or sucks straight after a pulse that isn't clean or shows an open
     cell or a lost seal. It always ends, with the pressure off and then the pipette withdrawn.
 13. A hold never changes a report, and there's no hold without `--hold`.

@@ -92,20 +92,20 @@ adds these lines to the report:
         18 to 25 s        closed, suction to -180 mbar
         25 to 30 s        usable, access 17.3 MΩ
 
-A row gives the median access of its last second, and its strongest suction. The run's last line then
-counts the cells that were usable for the whole hold. `drifting-cell` and `dying-cell` are two more
-troubles to try.
+A row gives the median access of its last second, and its strongest suction. An even count's median is
+the greater middle value. The run's last line then counts the cells that were usable for the whole
+hold. `drifting-cell` and `dying-cell` are two more troubles to try.
 
-Each second gets the first word that fits its 25 pulses. Only clean ones count, and an even count's
-median is the greater middle value.
+Each second gets the first word that fits its 25 pulses. Only clean ones count. The counts for `leaky`
+and `drifted` are separate, and each adds both directions together.
 
 | Word | When |
 |-|-|
 | unclear | Fewer than 20 are clean |
 | lost | Any shows no open cell and reads below 500 MΩ |
 | closed | Any shows no open cell |
-| leaky | The median holding current is beyond 300 pA, either way |
-| drifted | The median access is more than 20% above or below the report's |
+| leaky | More than 5 have a holding current beyond 300 pA, either way |
+| drifted | More than 5 have an access more than 20% above or below the report's |
 | usable | Otherwise |
 
 After the 2nd, 4th, … 14th closed second in a row, the next begins with a burst of 10 pulses, at 100,
@@ -115,7 +115,7 @@ as patched however its hold goes.
 ## Limits
 
 - **A usable second may have a brief fault in it.** Up to 5 of its pulses may be clipped or unreadable,
-  and its access and holding current are judged by their medians.
+  5 more beyond the limit on holding current, and another 5 beyond the limit on access.
 - **Debris that stays on the tip may pass for contact,** since resistance alone can't tell it from a
   cell. It then gets 58 s of suction, and the attempt is abandoned because no gigaseal formed.
 - **A tip that breaks at -70 mV may be reported as clipping,** since it can saturate the amplifier.
@@ -157,8 +157,8 @@ resistance in the tissue, before it touches a cell.
 - **A hold** is made exactly when `--hold` was given and the cell was patched. It never moves the
   pipette or changes the report. Its pulses are made at -70 mV, with the report's cancellation.
 - **A hold's seconds** each get the word that the table of words gives for their own 25 pulses. So a
-  usable second has at least 20 clean pulses, which all show an open cell, and their median access and
-  holding current are within that table's limits. Single pulses may be far outside them.
+  second is usable exactly when it has at least 20 clean pulses, which all show an open cell, and at
+  most 5 of them are beyond each of that table's two limits. Those few may be far beyond.
 - **A hold's suction** comes only straight after a clean pulse that read 500 MΩ or more and showed no
   open cell. Apart from that, its bursts are exactly as "Holding a cell" says, with no pressure between.
 - **The ending.** An attempt can't go on making pulses forever, but the proved limit is loose: a minute

@@ -19,6 +19,9 @@ const min_clean_pulses = 20
 const max_holding_picoamps = 300
 const max_drift_percent = 20
 
+// This many clean pulses may be beyond each of those two limits.
+const max_odd_pulses = 5
+
 pub fn judge(readings: [Reading], reported_access: Kilohms) -> Second {
   claim history.describes(result, readings, reported_access)
 
@@ -30,9 +33,14 @@ pub fn judge(readings: [Reading], reported_access: Kilohms) -> Second {
   if clean.any(pulse => has_lost_seal(pulse)) { return Second { word: :lost } }
   if not clean.all(pulse => shows_cell(pulse)) { return Second { word: :closed } }
 
-  holding_current = median(clean.map(pulse => pulse.holding_current))
-  access = median(clean.map(pulse => pulse.membrane?.access else panic("each shows the cell")))
-  if holding_current.abs() > max_holding_picoamps { return Second { word: :leaky, access } }
-  has_drifted = (access - reported_access).abs() * 100 > reported_access * max_drift_percent
-  Second { word: if has_drifted { :drifted } else { :usable }, access }
+  accesses = clean.map(pulse => pulse.membrane?.access else panic("each shows the cell"))
+  leaks = clean.count(pulse => pulse.holding_current.abs() > max_holding_picoamps)
+  drifts = accesses.count(access => has_drifted(access, reported_access))
+  access = median(accesses)
+  if leaks > max_odd_pulses { return Second { word: :leaky, access } }
+  Second { word: if drifts > max_odd_pulses { :drifted } else { :usable }, access }
+}
+
+fn has_drifted(access: Kilohms, reported_access: Kilohms) -> Bool {
+  (access - reported_access).abs() * 100 > reported_access * max_drift_percent
 }
