@@ -749,7 +749,7 @@ test "each attempt starts deeper than the last one started, wherever that found 
         seal              1.57 GΩ
         input resistance  366 MΩ
         cell capacitance  67.3 pF, after cancelling the pipette's 5.2 pF
-        noise             5.1 pA RMS
+        noise             5.1 pA RMS, on the amplifier's wide range
         test pulses       745 taken, 0 clipped, 0 unreadable
 
     Attempt 4, at x = 150 µm, y = 0 µm
@@ -1148,6 +1148,138 @@ test "a second with six pulses beyond 300 pA is leaky" with scenarios {
     """
   with_tool(() => {
     expect run_command("--trouble leaky-cell --seed 947 --hold 30")
+      == CommandResult { stdout: expected }
+  })
+}
+
+test "a low access needs the wide range, and the noise says so" with scenarios {
+  expected = """
+    Attempt 1, at x = 0 µm, y = 0 µm
+        1.20 s  pipette is 4.23 MΩ, with 6.9 pF cancelled
+        4.20 s  hunting from 100 µm, with a baseline of 4.23 MΩ
+        9.80 s  contact at 123 µm, where it rose to 4.72 MΩ
+       11.80 s  seal stalled at 4.84 MΩ, so sucking at -10 mbar
+       13.80 s  seal stalled at 5.48 MΩ, so sucking at -20 mbar
+       24.00 s  sealed at 1.22 GΩ
+       24.48 s  trimmed the pipette's cancellation to 7.2 pF
+       24.52 s  burst of suction at -100 mbar
+       25.04 s  the cell is open
+      Patched in 26.04 s. Quality: good
+        access            8.54 MΩ (good), of which the pipette is 4.23 MΩ
+        holding current   -46 pA at -70 mV (good)
+        seal              1.50 GΩ
+        input resistance  318 MΩ
+        cell capacitance  64.4 pF, after cancelling the pipette's 7.2 pF
+        noise             6.6 pA RMS, on the amplifier's wide range
+        test pulses       651 taken, 0 clipped, 0 unreadable
+
+    Patched 1 of 1.
+
+    """
+  with_tool(() => {
+    expect run_command("--trouble ideal --seed 136279") == CommandResult { stdout: expected }
+  })
+}
+
+test "a large leak needs the wide range, and the noise says so" with scenarios {
+  expected = """
+    Attempt 1, at x = 0 µm, y = 0 µm
+        1.28 s  pipette is 5.41 MΩ, with 6.6 pF cancelled
+        4.28 s  hunting from 100 µm, with a baseline of 5.41 MΩ
+        9.08 s  contact at 119 µm, where it rose to 6.05 MΩ
+       11.08 s  seal stalled at 6.13 MΩ, so sucking at -10 mbar
+       13.08 s  seal stalled at 6.42 MΩ, so sucking at -20 mbar
+       15.08 s  seal stalled at 7.22 MΩ, so sucking at -30 mbar
+       29.72 s  sealed at 1.08 GΩ
+       30.20 s  trimmed the pipette's cancellation to 6.8 pF
+       30.24 s  burst of suction at -100 mbar
+       32.24 s  burst of suction at -140 mbar
+       32.76 s  the cell is open
+      Patched in 33.76 s. Quality: poor
+        access            19.8 MΩ (good), of which the pipette is 5.41 MΩ
+        holding current   -894 pA at -70 mV (poor)
+        seal              1.76 GΩ
+        input resistance  31.9 MΩ
+        cell capacitance  70.9 pF, after cancelling the pipette's 6.8 pF
+        noise             6.2 pA RMS, on the amplifier's wide range
+        test pulses       844 taken, 0 clipped, 0 unreadable
+
+    Patched 1 of 1.
+
+    """
+  with_tool(() => {
+    expect run_command("--trouble leaky-cell --seed 231") == CommandResult { stdout: expected }
+  })
+}
+
+test "a few sparks don't put a report's noise on the wide range" with scenarios {
+  expected = """
+    Attempt 1, at x = 0 µm, y = 0 µm
+        1.68 s  pipette is 4.55 MΩ, with 5.4 pF cancelled
+        6.04 s  hunting from 100 µm, with a baseline of 4.55 MΩ
+       13.16 s  contact at 129 µm, where it rose to 5.11 MΩ
+       15.20 s  seal stalled at 5.22 MΩ, so sucking at -10 mbar
+       17.28 s  seal stalled at 5.67 MΩ, so sucking at -20 mbar
+       19.36 s  seal stalled at 7.23 MΩ, so sucking at -30 mbar
+       29.84 s  sealed at 1.34 GΩ
+       30.64 s  trimmed the pipette's cancellation to 5.7 pF
+       30.68 s  burst of suction at -100 mbar
+       32.72 s  burst of suction at -140 mbar
+       34.68 s  burst of suction at -180 mbar
+       36.72 s  burst of suction at -220 mbar
+       38.68 s  burst of suction at -260 mbar
+       40.68 s  burst of suction at -300 mbar
+       41.20 s  the cell is open
+      Patched in 42.68 s. Quality: good
+        access            12.1 MΩ (good), of which the pipette is 4.55 MΩ
+        holding current   -5 pA at -70 mV (good)
+        seal              3.43 GΩ
+        input resistance  156 MΩ
+        cell capacitance  67.3 pF, after cancelling the pipette's 5.7 pF
+        noise             1.6 pA RMS
+        test pulses       1067 taken, 19 clipped, 19 unreadable
+
+    Patched 1 of 1.
+
+    """
+  with_tool(() => {
+    expect run_command("--trouble sparks --seed 2944") == CommandResult { stdout: expected }
+  })
+}
+
+test "a cell on the wide range is held like any other" with scenarios {
+  expected = """
+    Attempt 1, at x = 0 µm, y = 0 µm
+        1.28 s  pipette is 4.40 MΩ, with 5.8 pF cancelled
+        4.28 s  hunting from 100 µm, with a baseline of 4.40 MΩ
+        9.08 s  contact at 119 µm, where it rose to 4.95 MΩ
+       11.08 s  seal stalled at 5.27 MΩ, so sucking at -10 mbar
+       19.56 s  sealed at 1.36 GΩ
+       20.04 s  trimmed the pipette's cancellation to 6.1 pF
+       20.08 s  burst of suction at -100 mbar
+       22.08 s  burst of suction at -140 mbar
+       24.08 s  burst of suction at -180 mbar
+       26.08 s  burst of suction at -220 mbar
+       28.08 s  burst of suction at -260 mbar
+       30.08 s  burst of suction at -300 mbar
+       30.60 s  the cell is open
+      Patched in 31.60 s. Quality: good
+        access            8.81 MΩ (good), of which the pipette is 4.40 MΩ
+        holding current   -16 pA at -70 mV (good)
+        seal              3.13 GΩ
+        input resistance  307 MΩ
+        cell capacitance  94.0 pF, after cancelling the pipette's 6.1 pF
+        noise             5.7 pA RMS, on the amplifier's wide range
+        test pulses       790 taken, 0 clipped, 0 unreadable
+      Let go after 45 s, with 25 s usable.
+        0 to 25 s         usable, access 10.4 MΩ
+        25 to 45 s        drifted, access 13.2 MΩ
+
+    Patched 1 of 1. Usable for the whole hold: 0.
+
+    """
+  with_tool(() => {
+    expect run_command("--trouble drifting-cell --seed 6800 --hold 60")
       == CommandResult { stdout: expected }
   })
 }
