@@ -1,4 +1,5 @@
 // Sums up a recording from the pulses that were taken once the cell was open.
+import ./amplifier { Range }
 import ./history { is_median }
 import ./reading { Estimate, Membrane }
 import ./units { Femtofarads, Kilohms, Picoamps, megohm }
@@ -10,6 +11,7 @@ pub data Report {
   membrane: Membrane,
   holding_current: Picoamps,
   noise_femtoamps: Int,
+  noise_range: Range,  // the one that most of the pulses were made on
 }
 
 // From the best to the worst.
@@ -37,6 +39,7 @@ pub fn Report.new(
     },
     holding_current: median(pulses.map(pulse => pulse.holding_current)),
     noise_femtoamps: median(pulses.map(pulse => pulse.noise_femtoamps)),
+    noise_range: :narrow,
   }
 }
 
@@ -49,6 +52,7 @@ pub spec fn sums_up(report: Report, pulses: [Estimate]) -> Bool {
     )
     and is_median(pulses.map(pulse => pulse.holding_current), report.holding_current)
     and is_median(pulses.map(pulse => pulse.noise_femtoamps), report.noise_femtoamps)
+    and 2 * pulses.count(pulse => pulse.range == report.noise_range) >= pulses.size
 }
 
 pub fn median(values: [Int]) -> Int {

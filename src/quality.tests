@@ -16,6 +16,7 @@ test "a report has each number's median" {
     membrane: healthy_membrane,
     holding_current: -30,
     noise_femtoamps: 1500,
+    noise_range: :narrow,
   }
 }
 

@@ -12,6 +12,7 @@ pub data Estimate {
   holding_current: Picoamps = 0,
   peak_current: Picoamps = 0,  // the furthest from zero that any sample was
   noise_femtoamps: Int = 0,
+  range: Range = :narrow,      // the one that the pulse was made on
   membrane: Membrane? = none,  // if the pulse charged an open cell
 }
 
@@ -21,6 +22,7 @@ pub data Membrane { access: Kilohms, input: Kilohms, capacitance: Femtofarads }
 
 pub fn read(sweep: Sweep, range: Range) -> Reading {
   claim (result is :clipped) == any sample in sweep { sample == -32768 or sample == 32767 }
+  claim if result is :clean(estimate) { estimate.range == range }
   claim never allocates
   claim terminates
   claim never panics

@@ -18,6 +18,7 @@ fn ending_for(access: Kilohms, holding_current: units.Picoamps) -> Text {
     membrane,
     holding_current,
     noise_femtoamps: 1500,
+    noise_range: :narrow,
   }
 
   Narrator.new().ending(:patched(report))
@@ -31,6 +32,15 @@ test "a report prints each part's own grade, and the worse of the two" {
   narrow = ending_for(30_000, -20)
   expect narrow.contains("Quality: fair\n") and narrow.contains("30.0 MΩ (fair)")
   expect narrow.contains("-20 pA at -70 mV (good)")
+}
+
+test "the noise names the wide range if 13 or more of the 25 pulses were made on it" {
+  quiet = reading.Estimate { ..samples.healthy_cell, noise_femtoamps: 1700, range: :narrow }
+  noisy = reading.Estimate { ..quiet, noise_femtoamps: 6600, range: :wide }
+  wide = each(0..=25)
+  pulses = List.filled(wide, noisy) + List.filled(25 - wide, quiet)
+  noise = if wide >= 13 { "6.6 pA RMS, on the amplifier's wide range" } else { "1.7 pA RMS" }
+  expect details(Report.new(5000, gigohm, 6000, pulses)).ends_with("  {noise}\n")
 }
 
 test "no two reasons are worded alike" {
