@@ -65,6 +65,10 @@ There are 25 test pulses a second, each of 10 mV. A stage is passed only by clea
 "Sealed at" gives the seal with which that stage was passed. A report gives the one that the cell
 opened behind, which is usually tighter.
 
+A low access or a large leak can need the amplifier's wide range, which is four times as noisy. If 13 or
+more of a report's 25 pulses were made on it, the noise row says so, as in "6.6 pA RMS, on the
+amplifier's wide range". The number is as it was measured.
+
 ## Comparing layers
 
 `--deeper-by MICRONS` starts each attempt's hunt 0 to 20,000 µm deeper than the one before.
@@ -148,9 +152,10 @@ resistance in the tissue, before it touches a cell.
   limit. After a pulse that isn't clean, the next is made at the same depth and without suction.
 - **Stages.** None is skipped. Unless the attempt has been abandoned, each is passed exactly when the
   table's last column says, by clean pulses in a row, all taken in that stage and at one depth.
-- **A report** has the medians of the assessment's 25 pulses, which were made at -70 mV. The
-  pipette's resistance is the median of the pulses that passed the bath. The electrode is zeroed only in
-  the bath, and the cancellation changes only there and in the cancel stage.
+- **A report** has the medians of the assessment's 25 pulses, which were made at -70 mV, and the
+  range that 13 or more of them were made on. The pipette's resistance is the median of the pulses that
+  passed the bath. The electrode is zeroed only in the bath, and the cancellation changes only there and
+  in the cancel stage.
 - **A report's seal** is the median of the latest 25 pulses before the assessment that were clean and
   showed no open cell. There are always 25, and each either read a gigaseal in the seal stage or came
   after that stage was passed.

@@ -28,6 +28,7 @@ pub fn Report.new(
   claim sums_up(result, pulses)
 
   membranes = pulses.map(pulse => pulse.membrane else panic("every assessed pulse shows the cell"))
+  wide_pulses = pulses.count(pulse => pulse.range is :wide)
   Report {
     pipette,
     seal,
@@ -39,7 +40,7 @@ pub fn Report.new(
     },
     holding_current: median(pulses.map(pulse => pulse.holding_current)),
     noise_femtoamps: median(pulses.map(pulse => pulse.noise_femtoamps)),
-    noise_range: :narrow,
+    noise_range: if 2 * wide_pulses > pulses.size { :wide } else { :narrow },
   }
 }
 

@@ -31,7 +31,7 @@ pub fn read(sweep: Sweep, range: Range) -> Reading {
   if lowest == i16.min_value() or highest == i16.max_value() { return :clipped }
   fit = decay.fit(sweep) else return :unreadable
   peak = max(-Int(lowest), Int(highest))
-  :clean(interpret(fit, F64(peak), range.picoamps_per_count()) else return :unreadable)
+  :clean(interpret(fit, F64(peak), range) else return :unreadable)
 }
 
 simd fn extremes(sweep: Sweep) -> (i16, i16) {
@@ -45,10 +45,11 @@ simd fn extremes(sweep: Sweep) -> (i16, i16) {
 }
 
 // Returns none if no pipette could have given this fit. The arithmetic is in mV, pA, pF, ms and GΩ.
-fn interpret(fit: decay.Fit, peak: F64, picoamps_per_count: F64) -> Estimate? {
+fn interpret(fit: decay.Fit, peak: F64, range: Range) -> Estimate? {
   // Through a tight seal, noise can leave the level a little below zero, but no further.
   if fit.level < -fit.noise { return none }
 
+  picoamps_per_count = range.picoamps_per_count()
   level = fit.level * picoamps_per_count
   resistance = pulse_millivolts / max(level, pulse_millivolts * 1.0e6 / F64(max_resistance))
   slow_size = (fit.slow?.size else 0.0) * picoamps_per_count
@@ -70,6 +71,7 @@ fn interpret(fit: decay.Fit, peak: F64, picoamps_per_count: F64) -> Estimate? {
     holding_current: try to_picoamps(fit.baseline * picoamps_per_count),
     peak_current: try to_picoamps(peak * picoamps_per_count),
     noise_femtoamps: try (fit.noise * picoamps_per_count * 1000.0).round().to_int(),
+    range,
     membrane,
   }
 }

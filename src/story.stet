@@ -90,6 +90,7 @@ fn news_of_stage(attempt: Attempt) -> Text? {
 
 fn details(report: Report) -> Text {
   membrane = report.membrane
+  range = if report.noise_range is :wide { ", on the amplifier's wide range" } else { "" }
   [
     row(
       "access",
@@ -105,7 +106,7 @@ fn details(report: Report) -> Text {
       "cell capacitance",
       "{picofarads(membrane.capacitance)}, after cancelling the pipette's {picofarads(report.cancelled)}",
     ),
-    row("noise", "{(F64(report.noise_femtoamps) / 1000.0).to_fixed(1)} pA RMS"),
+    row("noise", "{(F64(report.noise_femtoamps) / 1000.0).to_fixed(1)} pA RMS{range}"),
   ].join("")
 }
 
