@@ -1283,3 +1283,60 @@ test "a cell on the wide range is held like any other" with scenarios {
       == CommandResult { stdout: expected }
   })
 }
+
+test "an access that's printed as 25.0 MΩ is good" with scenarios {
+  expected = """
+    Attempt 1, at x = 0 µm, y = 0 µm
+        1.28 s  pipette is 6.62 MΩ, with 5.7 pF cancelled
+        4.28 s  hunting from 100 µm, with a baseline of 6.62 MΩ
+        8.84 s  contact at 116 µm, where it rose to 7.45 MΩ
+       10.84 s  seal stalled at 7.75 MΩ, so sucking at -10 mbar
+       12.84 s  seal stalled at 9.62 MΩ, so sucking at -20 mbar
+       19.72 s  sealed at 1.25 GΩ
+       20.16 s  trimmed the pipette's cancellation to 5.9 pF
+       20.20 s  burst of suction at -100 mbar
+       20.72 s  the cell is open
+      Patched in 21.72 s. Quality: good
+        access            25.0 MΩ (good), of which the pipette is 6.62 MΩ
+        holding current   -30 pA at -70 mV (good)
+        seal              1.50 GΩ
+        input resistance  267 MΩ
+        cell capacitance  69.3 pF, after cancelling the pipette's 5.9 pF
+        noise             1.8 pA RMS
+        test pulses       543 taken, 0 clipped, 0 unreadable
+
+    Patched 1 of 1.
+
+    """
+  with_tool(() => {
+    expect run_command("--trouble ideal --seed 1628") == CommandResult { stdout: expected }
+  })
+}
+
+test "an access that's printed as 25.1 MΩ is fair" with scenarios {
+  expected = """
+    Attempt 1, at x = 0 µm, y = 0 µm
+        1.24 s  pipette is 5.92 MΩ, with 5.8 pF cancelled
+        4.24 s  hunting from 100 µm, with a baseline of 5.92 MΩ
+       16.44 s  contact at 156 µm, where it rose to 6.52 MΩ
+       18.44 s  seal stalled at 6.97 MΩ, so sucking at -10 mbar
+       25.52 s  sealed at 1.39 GΩ
+       26.00 s  trimmed the pipette's cancellation to 6.1 pF
+       26.04 s  burst of suction at -100 mbar
+       26.56 s  the cell is open
+      Patched in 27.56 s. Quality: fair
+        access            25.1 MΩ (fair), of which the pipette is 5.92 MΩ
+        holding current   -52 pA at -70 mV (good)
+        seal              1.83 GΩ
+        input resistance  339 MΩ
+        cell capacitance  38.0 pF, after cancelling the pipette's 6.1 pF
+        noise             1.4 pA RMS
+        test pulses       689 taken, 0 clipped, 0 unreadable
+
+    Patched 1 of 1.
+
+    """
+  with_tool(() => {
+    expect run_command("--trouble ideal --seed 1525") == CommandResult { stdout: expected }
+  })
+}
