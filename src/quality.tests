@@ -27,10 +27,10 @@ fn grade_with(access: Kilohms, holding_current: Picoamps) -> Grade {
 }
 
 test grade_with {
-  25_000, -100 => :good
-  25_001, -100 => :fair
+  25_049, -100 => :good
+  25_050, -100 => :fair
   25_000, -101 => :fair
-  40_000, 300  => :fair
-  40_001, 0    => :poor
+  40_050, 300  => :fair
+  40_051, 0    => :poor
   10_000, -301 => :poor
 }

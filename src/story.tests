@@ -5,6 +5,10 @@ import ./stages { Reason }
 test ohms {
   5004      => "5.00 MΩ"
   15_640    => "15.6 MΩ"
+  25_049    => "25.0 MΩ"
+  25_050    => "25.1 MΩ"
+  40_050    => "40.0 MΩ"  // As a float, 40.05 is just under the half.
+  40_051    => "40.1 MΩ"
   215_400   => "215 MΩ"
   1_170_000 => "1.17 GΩ"
 }
@@ -32,6 +36,35 @@ test "a report prints each part's own grade, and the worse of the two" {
   narrow = ending_for(30_000, -20)
   expect narrow.contains("Quality: fair\n") and narrow.contains("30.0 MΩ (fair)")
   expect narrow.contains("-20 pA at -70 mV (good)")
+}
+
+// Returns the number in a row of a report, and the grade that's beside it.
+fn graded_row(ending: Str, label: Str) -> (F64, Text) {
+  line = ending.lines().first_where(line => line.starts_with("    {label}")) else panic("no row")
+  (digits, some(rest)) = line.trim().trim_prefix(label).trim().cut(' ') else panic("no unit")
+  (_, some(grade)) = rest.cut('(') else panic("no grade")
+  (digits.to_float() else panic("no number"), grade.cut(')').0)
+}
+
+// Works out the grades from the printed numbers alone, as a reader would.
+fn expect_grades_as_printed(access: Kilohms, holding_current: units.Picoamps) {
+  ending = ending_for(access, holding_current)
+  (megohms, access_grade) = graded_row(ending, "access")
+  (picoamps, leak_grade) = graded_row(ending, "holding current")
+  access_faults = Int(megohms > 25.0) + Int(megohms > 40.0)
+  leak_faults = Int(picoamps.abs() > 100.0) + Int(picoamps.abs() > 300.0)
+  grades = ["good", "fair", "poor"]
+  expect access_grade == grades[access_faults] and leak_grade == grades[leak_faults]
+  expect ending.contains("Quality: {grades[max(access_faults, leak_faults)]}\n")
+}
+
+test "every grade follows from the numbers as they're printed" {
+  for access in 0..=101 * megohm { expect_grades_as_printed(access, -30) }
+  for holding_current in -400..=400 {
+    for access in [25_049, 25_050, 40_050, 40_051] {
+      expect_grades_as_printed(access, holding_current)
+    }
+  }
 }
 
 test "the noise names the wide range if 13 or more of the 25 pulses were made on it" {
