@@ -27,6 +27,7 @@
 14. An attempt has the same pulses, story, report and hold as the attempt of that number and seed in a
     run that was given its starting depth as `--start-depth`.
 15. Without `--deeper-by`, or with 0, every attempt starts its hunt at `--start-depth`.
+16. Two reports that print the same access and holding current have the same grades.
 
 ## Other rules
 - A sustained rise is 25 clean pulses in a row (one second), each at least 10% above the baseline,
@@ -49,8 +50,9 @@
 - A gigaseal is lost when it falls below 500 MΩ with no cell's capacitance behind it.
 - A cell can be read only if its time constant is from about 0.1 to 10 ms. Others are unreadable, such
   as one of 9 pF behind 10 MΩ.
-- A report's grade is the worse of two. Access is good up to 25 MΩ and fair up to 40, and the holding
-  current is good up to 100 pA and fair up to 300. A poor cell still counts as patched.
+- A report's grade is the worse of two. As they're printed, access is good up to 25.0 MΩ and fair up to
+  40.0, and the holding current is good up to 100 pA and fair up to 300. A poor cell still counts as
+  patched.
 - A report's seal counts pulses of any stage before the assessment, even during a burst, and they
   needn't be in a row. Those of a lost seal count too. It's reported as it is, even below 1 GΩ, and
   has no part in the grade.
@@ -62,7 +64,7 @@
   starts again after 400 attempts.
 - Under `--deeper-by`, the last attempt may start at the depth limit itself.
 - The story and the report leave out a hold's pulses, but `--timing` covers them.
-- A reopened cell's access is still compared with its report's.
+- A hold compares with its report's unrounded access, even once the cell has been reopened.
 - Any word but `closed`, even `unclear`, starts a hold's bursts again from the weakest. A pulse of a
   burst that rule 12 denies its suction isn't made up for, and the rest of the burst goes on.
 - A hold that was to end anyway with its 20th unusable second says "Held for". One that was cut short

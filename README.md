@@ -203,9 +203,10 @@ The proofs stop here:
 - That an attempt under `--deeper-by` has the same pulses, story, report and hold as in a run that was
   given its depth as `--start-depth`, and which runs are refused for starting too deep.
 - That a closed cell does reopen, and that a hold's words match what the simulated cell did.
-- The grades, and all that's printed. That includes joining a hold's seconds into rows, their strongest
-  suction, and the counts of what was usable. A script tries a real full disk and a closed pipe on each
-  stream.
+- The grades. A test works them out from the printed numbers alone, for every access up to 101 MΩ.
+- All that's printed. That includes the noise row's words about the range, joining a hold's seconds into
+  rows, their strongest suction, and the counts of what was usable. A script tries a real full disk and
+  a closed pipe on each stream.
 - The deadline in real time. The next pulse comes 19.5 ms after a sweep ends, and fitting and deciding
   took about 1 µs on average on one x86-64 server. A script checks the mean, and `--timing` counts
   late pulses.

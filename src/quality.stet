@@ -2,7 +2,7 @@
 import ./amplifier { Range }
 import ./history { is_median }
 import ./reading { Estimate, Membrane }
-import ./units { Femtofarads, Kilohms, Picoamps, megohm }
+import ./units { Femtofarads, Kilohms, Picoamps, printed_megohms }
 
 pub data Report {
   pipette: Kilohms,
@@ -64,14 +64,18 @@ pub fn median(values: [Int]) -> Int {
   values.sorted()[values.size / 2]
 }
 
-// A high access resistance lets the cell's voltage stray from the one that's asked for.
-pub fn Report.access_grade(self) -> Grade { grade_of(@membrane.access, 25 * megohm, 40 * megohm) }
+// A high access resistance lets the cell's voltage stray from the one that's asked for. It's
+// graded by its printed digits, since any other rounding would differ from them at some tie.
+pub fn Report.access_grade(self) -> Grade {
+  megohms = printed_megohms(@membrane.access).to_float() else panic("it's printed as a number")
+  grade_of(megohms, 25.0, 40.0)
+}
 
 // A large holding current means that the cell or its seal leaks.
-pub fn Report.leak_grade(self) -> Grade { grade_of(@holding_current.abs(), 100, 300) }
+pub fn Report.leak_grade(self) -> Grade { grade_of(F64(@holding_current.abs()), 100.0, 300.0) }
 
 pub fn Report.grade(self) -> Grade { Grade.all[max(Int(@access_grade()), Int(@leak_grade()))] }
 
-fn grade_of(value: Int, good_up_to: Int, fair_up_to: Int) -> Grade {
+fn grade_of(value: F64, good_up_to: F64, fair_up_to: F64) -> Grade {
   if value <= good_up_to { :good } else if value <= fair_up_to { :fair } else { :poor }
 }

@@ -6,7 +6,7 @@ import ./hold { Hold }
 import ./quality { Report }
 import ./second { Second }
 import ./tuning
-import ./units { Femtofarads, Kilohms, gigohm, megohm }
+import ./units { Femtofarads, Kilohms, gigohm, printed_megohms }
 
 pub fn heading(attempt_number: Int, plan: Plan) -> Text {
   "Attempt {attempt_number}, at x = {plan.site.x} µm, y = {plan.site.y} µm"
@@ -118,6 +118,5 @@ fn picofarads(capacitance: Femtofarads) -> Text { "{(F64(capacitance) / 1000.0).
 
 fn ohms(resistance: Kilohms) -> Text {
   if resistance >= gigohm { return "{(F64(resistance) / F64(gigohm)).to_fixed(2)} GΩ" }
-  places = if resistance >= 100 * megohm { 0 } else if resistance >= 10 * megohm { 1 } else { 2 }
-  "{(F64(resistance) / F64(megohm)).to_fixed(places)} MΩ"
+  "{printed_megohms(resistance)} MΩ"
 }

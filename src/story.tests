@@ -59,7 +59,7 @@ fn expect_grades_as_printed(access: Kilohms, holding_current: units.Picoamps) {
 }
 
 test "every grade follows from the numbers as they're printed" {
-  for access in 0..=101 * megohm { expect_grades_as_printed(access, -30) }
+  for access in 0..=101_000 { expect_grades_as_printed(access, -30) }
   for holding_current in -400..=400 {
     for access in [25_049, 25_050, 40_050, 40_051] {
       expect_grades_as_printed(access, holding_current)

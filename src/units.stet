@@ -22,3 +22,9 @@ pub const max_current = 20_000
 
 // Ten nanofarads, which is a hundred large neurons.
 pub const max_capacitance = 10_000_000
+
+// The digits that are printed for a resistance in MΩ.
+pub fn printed_megohms(resistance: Kilohms) -> Text {
+  places = if resistance >= 100 * megohm { 0 } else if resistance >= 10 * megohm { 1 } else { 2 }
+  (F64(resistance) / F64(megohm)).to_fixed(places)
+}
