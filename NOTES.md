@@ -56,8 +56,8 @@
 - A report's seal counts pulses of any stage before the assessment, even during a burst, and they
   needn't be in a row. Those of a lost seal count too. It's reported as it is, even below 1 GΩ, and
   has no part in the grade.
-- A report's input resistance includes the seal's leak, as is usual. So it can be nearly 30% below
-  the cell's own.
+- A report's input resistance includes the seal's leak, as is usual. So it reads below the cell's own,
+  by a third in the worst case that has been seen.
 - A resistance above 50 GΩ reads as 50 GΩ. Depths can be set from 0 to 20,000 µm, the positioner's
   travel.
 - Each attempt has a new pipette and new tissue. Sites are 50 µm apart on a grid of 20 by 20, which

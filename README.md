@@ -116,6 +116,20 @@ After the 2nd, 4th, … 14th closed second in a row, the next begins with a burs
 140, … 340 mbar of suction. After 20 seconds in a row that aren't usable, the cell is let go. It counts
 as patched however its hold goes.
 
+## Accuracy
+
+These figures come from surveys that compared reports with the simulated cell. They hold for nearly all
+attempts, but noise allows no sure bound.
+
+- **Access** is within 4%.
+- **Capacitance** is within 6%. The worst that has been seen is 7.4% high:
+  `--trouble leaky-cell --seed 42354174` reports 27.3 pF for a cell of 25.41.
+- **The seal** is within 7% of the simulated seal during its 25 pulses. Their middle is about half a
+  second before the cell opens, so a seal that's still tightening fast reads low. Against the simulated
+  seal as the cell opened, a report is from 45% below to 7% above, and three in four of 65,000 ideal
+  cells were within 4%. The worst that has been seen on the high side is 8.6%:
+  `--trouble ideal --seed 17864200` reports 5.36 GΩ for a seal of 4.93.
+
 ## Limits
 
 - **A usable second may have a brief fault in it.** Up to 5 of its pulses may be clipped or unreadable,
@@ -194,12 +208,9 @@ The proofs stop here:
   reach each of the thirteen reasons, and keep a cell that opens by itself behind a gigaseal. Some of
   these need faults that `--trouble` doesn't offer, which src/mishaps.tests adds to the simulator.
 - When to step or suck harder, and exactly when to give up: the rules for them in NOTES.md.
-- The fit. It's compared with a plain least-squares fit of every sample, and reports are compared with
-  the simulated cell: access is within 4% and capacitance within 6%.
-- How near the reported seal comes. It's within 7% of the simulated seal during its 25 pulses. Their
-  middle is about half a second before the cell opens, so a seal that's still tightening fast reads
-  low. Against the simulated seal as the cell opened, a report is from 45% below to 7% above. In a
-  survey of 65,000 ideal cells, three in four were within 4% of it.
+- The fit. It's compared with a plain least-squares fit of every sample.
+- How near a report comes to the simulated cell. Ordinary attempts are held to the figures in
+  "Accuracy", and its two worst cases have tests of their own.
 - That an attempt under `--deeper-by` has the same pulses, story, report and hold as in a run that was
   given its depth as `--start-depth`, and which runs are refused for starting too deep.
 - That a closed cell does reopen, and that a hold's words match what the simulated cell did.

@@ -1,8 +1,9 @@
 // These tests run whole attempts on the simulated rig, and check them against what it really held.
 import ./amplifier { Dials, Sweep }
+import ./quality { Report }
 import ./rig { Site }
 import ./simulator/bench { Bench }
-import ./simulator/preparation { Trouble }
+import ./simulator/preparation { Preparation, Trouble }
 import ./stages { Reason }
 import ./truth
 
@@ -78,6 +79,31 @@ test "a report's seal is what the simulated seal was in the last second before i
   // A simulated seal only grows, so its median is at the middle one of the last 25 pulses.
   middle = unopened[unopened.size - 13]
   expect truth.is_within(7.0, report.seal, witness.leaks[middle - 1] * 1.0e6)
+}
+
+// Returns what the command reports for this seed, at its default depths, and the simulated truth.
+fn reported(seed: Int, trouble: Trouble) -> (Report, Preparation) {
+  defaults = Plan { ..plan, start_depth: 100, depth_limit: 300 }
+  (outcome, bench) = run_on(Bench.new(seed, 1, trouble), defaults)
+  :patched(report) = outcome else panic("the attempt ended with {outcome}")
+  (report, bench.preparation)
+}
+
+fn percent_above(found: Int, actual: F64) -> Text {
+  (100.0 * (F64(found) / actual - 1.0)).to_fixed(1)
+}
+
+// README.md gives these two. Ordinary attempts are held to the tighter figures in truth.tests.
+test "the worst capacitance that has been seen is 7.4% high" {
+  (report, actual) = reported(42_354_174, :leaky_cell)
+  expect actual.cell.capacitance.to_fixed(2) == "25.41"
+  expect percent_above(report.membrane.capacitance, actual.cell.capacitance * 1000.0) == "7.4"
+}
+
+test "the worst seal that has been seen is 8.6% high" {
+  (report, actual) = reported(17_864_200, :ideal)
+  leak = actual.seal + actual.pipette
+  expect leak.to_fixed(2) == "4.93" and percent_above(report.seal, leak * 1.0e6) == "8.6"
 }
 
 test "steady debris doesn't use up a stage's patience" {
