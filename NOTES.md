@@ -1,10 +1,7 @@
 # Notes
 
 ## Open questions
-- **What if `--deeper-by` would start an attempt beyond `--depth-limit`?** The ticket doesn't say, and
-  rule 3 forbids going there. The whole run is refused before anything moves, with exit code 2, as one
-  with such a `--start-depth` is. So `-n 1000 --deeper-by 1` needs a limit of at least 1099 µm. The
-  alternative is to make the attempts that fit and then stop, which gives fewer than were asked for.
+None.
 
 ## Rules that must always hold
 1. There is no suction until a sustained rise in resistance has shown contact, or once that's lost.

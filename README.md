@@ -80,7 +80,8 @@ where it found its cell makes no difference to the next. The sites start again a
 but the depths don't.
 
 All the attempts have the same `--depth-limit`, which is 300 µm by default, so later ones have less
-room to hunt in. If the last would start beyond it, the run is refused as a wrong option.
+room to hunt in. If the last would start beyond it, the whole run is refused as a wrong option, before
+a pipette is spent.
 
 ## Holding a cell
 
