@@ -8,27 +8,24 @@ None.
 2. The pipette never moves sideways inside tissue.
 3. The pipette never goes beyond its depth limit.
 4. A clipped test pulse never counts as evidence for moving to the next stage.
-5. Every attempt ends, with a quality report or a reason, and leaves the pipette out of the tissue
-   with the suction off.
+5. Every attempt ends, with a quality report or a reason, and so does every hold. Then the pressure
+   goes off, and after that the pipette is withdrawn from the tissue.
 6. Each test pulse is fitted before the next one arrives.
-7. The numbers in a quality report are the cell's, and not the tube's.
+7. The numbers in a quality report are the cell's, and not the tube's. Its seal comes only from clean
+   pulses taken on the sealed cell before it opened.
 8. Until contact, every pulse is made with positive pressure, which keeps the tip clean.
-9. A report's seal comes only from clean pulses taken on the sealed cell before it opened.
-10. An exit code of 0 or 1 means that all that the user asked to have printed was written.
-11. A second is called usable only if its own clean pulses all show an open cell, at most 5 of them have
+9. An exit code of 0 or 1 means that all that the user asked to have printed was written.
+10. A second is called usable only if its own clean pulses all show an open cell, at most 5 of them have
     a holding current beyond 300 pA, and at most 5 an access more than 20% from the report's. Five or
     fewer of each never discard it.
-12. A hold never moves the pipette, or sucks straight after a pulse that isn't clean or shows an open
-    cell or a lost seal. It always ends, with the pressure off and then the pipette withdrawn.
-13. A hold never changes a report, and there's no hold without `--hold`.
-14. An attempt has the same pulses, story, report and hold as the attempt of that number and seed in a
-    run that was given its starting depth as `--start-depth`.
-15. Without `--deeper-by`, or with 0, every attempt starts its hunt at `--start-depth`.
-16. Two reports that print the same access and holding current have the same grades.
+11. There's no hold without `--hold`. A hold never moves the pipette or changes a report, and never
+    sucks straight after a pulse that isn't clean or shows an open cell or a lost seal.
+12. An attempt starts its hunt at `--start-depth`, plus any `--deeper-by` for each attempt before it. It
+    has the same pulses, story, report and hold as the attempt of that number and seed in a run that was
+    given that depth as `--start-depth`.
+13. Two reports that print the same access and holding current have the same grades.
 
 ## Other rules
-- A sustained rise is 25 clean pulses in a row (one second), each at least 10% above the baseline,
-  with the pipette standing still. Contact is lost when it falls to less than 5% above the baseline.
 - A rise to more than twice the baseline is taken as a clog. A smaller one is never checked by backing
   off or by a jet, since either may lose a real cell.
 - A pulse is unreadable if it doesn't have the shape of a pipette's or a cell's response, or has no
@@ -38,8 +35,8 @@ None.
 - The hunt steps on after 5 pulses at one depth, if the latest is clean and shows no rise.
 - A seal that grew by less than 30% in 2 s gets 10 mbar more suction, up to 60. The pipette is held at
   -70 mV from 100 MΩ on.
-- A lost contact stops the suction at once. If it comes back before the attempt is abandoned, the
-  sealing starts again with 2 s of no suction.
+- Contact is lost when the resistance falls to less than 5% above the baseline. If it comes back before
+  the attempt is abandoned, the sealing starts again with 2 s of no suction.
 - The opening has seven bursts of 0.4 s, 2 s apart, from 100 to 340 mbar. They start after one pulse
   without suction. A burst stops at the first sign of a cell.
 - A cell that opens before the gigaseal has held for its 25 pulses is abandoned. One that opens by
@@ -59,11 +56,10 @@ None.
   travel.
 - Each attempt has a new pipette and new tissue. Sites are 50 µm apart on a grid of 20 by 20, which
   starts again after 400 attempts.
-- Under `--deeper-by`, the last attempt may start at the depth limit itself.
 - The story and the report leave out a hold's pulses, but `--timing` covers them.
 - A hold compares with its report's unrounded access, even once the cell has been reopened.
 - Any word but `closed`, even `unclear`, starts a hold's bursts again from the weakest. A pulse of a
-  burst that rule 12 denies its suction isn't made up for, and the rest of the burst goes on.
+  burst that rule 11 denies its suction isn't made up for, and the rest of the burst goes on.
 - A hold that was to end anyway with its 20th unusable second says "Held for". One that was cut short
   says "Let go after".
 - A hold is printed as its longest stretches of one word. Only a usable, leaky or drifted one gives an
