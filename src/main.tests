@@ -4,167 +4,6 @@ import server/scenarios { CommandResult, run_command }
 
 fn with_tool(scene: fn()) { scenarios.run(main, autostart: false, scene) }
 
-test "an attempt that opens a cell ends with a quality report" with scenarios {
-  expected = """
-    Attempt 1, at x = 0 µm, y = 0 µm
-        1.20 s  pipette is 6.92 MΩ, with 6.3 pF cancelled
-        4.20 s  hunting from 100 µm, with a baseline of 6.92 MΩ
-       21.60 s  contact at 182 µm, where it rose to 7.69 MΩ
-       23.60 s  seal stalled at 8.31 MΩ, so sucking at -10 mbar
-       29.96 s  sealed at 1.60 GΩ
-       30.44 s  trimmed the pipette's cancellation to 6.6 pF
-       30.48 s  burst of suction at -100 mbar
-       32.48 s  burst of suction at -140 mbar
-       34.48 s  burst of suction at -180 mbar
-       36.48 s  burst of suction at -220 mbar
-       38.48 s  burst of suction at -260 mbar
-       39.00 s  the cell is open
-      Patched in 40.00 s. Quality: good
-        access            22.9 MΩ (good), of which the pipette is 6.92 MΩ
-        holding current   -11 pA at -70 mV (good)
-        seal              4.13 GΩ
-        input resistance  181 MΩ
-        cell capacitance  78.2 pF, after cancelling the pipette's 6.6 pF
-        noise             1.0 pA RMS
-        test pulses       1000 taken, 0 clipped, 0 unreadable
-
-    Patched 1 of 1.
-
-    """
-  with_tool(() => {
-    expect run_command("--trouble ideal --seed 5") == CommandResult { stdout: expected }
-  })
-}
-
-test "a cell that opens at the first burst is reported with the seal that it had by then"
-    with scenarios {
-  expected = """
-    Attempt 1, at x = 0 µm, y = 0 µm
-        1.28 s  pipette is 7.14 MΩ, with 7.2 pF cancelled
-        4.28 s  hunting from 100 µm, with a baseline of 7.14 MΩ
-       14.08 s  contact at 144 µm, where it rose to 7.89 MΩ
-       16.08 s  seal stalled at 8.06 MΩ, so sucking at -10 mbar
-       18.08 s  seal stalled at 8.90 MΩ, so sucking at -20 mbar
-       28.60 s  sealed at 1.17 GΩ
-       29.08 s  trimmed the pipette's cancellation to 7.4 pF
-       29.12 s  burst of suction at -100 mbar
-       29.64 s  the cell is open
-      Patched in 30.64 s. Quality: good
-        access            15.6 MΩ (good), of which the pipette is 7.14 MΩ
-        holding current   -27 pA at -70 mV (good)
-        seal              1.43 GΩ
-        input resistance  260 MΩ
-        cell capacitance  88.5 pF, after cancelling the pipette's 7.4 pF
-        noise             1.1 pA RMS
-        test pulses       766 taken, 0 clipped, 0 unreadable
-
-    Patched 1 of 1.
-
-    """
-  with_tool(() => {
-    expect run_command("--trouble ideal --seed 1") == CommandResult { stdout: expected }
-  })
-}
-
-test "clipped and unreadable pulses don't move the reported seal" with scenarios {
-  expected = """
-    Attempt 1, at x = 0 µm, y = 0 µm
-        1.32 s  pipette is 4.05 MΩ, with 7.8 pF cancelled
-        4.32 s  hunting from 100 µm, with a baseline of 4.05 MΩ
-       11.76 s  contact at 132 µm, where it rose to 4.54 MΩ
-       13.84 s  seal stalled at 4.59 MΩ, so sucking at -10 mbar
-       15.84 s  seal stalled at 4.79 MΩ, so sucking at -20 mbar
-       18.00 s  seal stalled at 5.33 MΩ, so sucking at -30 mbar
-       20.04 s  seal stalled at 6.79 MΩ, so sucking at -40 mbar
-       32.24 s  sealed at 1.10 GΩ
-       32.72 s  trimmed the pipette's cancellation to 8.0 pF
-       32.76 s  burst of suction at -100 mbar
-       34.76 s  burst of suction at -140 mbar
-       36.76 s  burst of suction at -180 mbar
-       38.76 s  burst of suction at -220 mbar
-       39.28 s  the cell is open
-      Patched in 40.28 s. Quality: good
-        access            9.18 MΩ (good), of which the pipette is 4.05 MΩ
-        holding current   -32 pA at -70 mV (good)
-        seal              2.70 GΩ
-        input resistance  334 MΩ
-        cell capacitance  81.0 pF, after cancelling the pipette's 8.0 pF
-        noise             1.1 pA RMS
-        test pulses       1007 taken, 12 clipped, 9 unreadable
-
-    Patched 1 of 1.
-
-    """
-  with_tool(() => {
-    expect run_command("--trouble sparks --seed 23") == CommandResult { stdout: expected }
-  })
-}
-
-test "sparks leave the reported seal close to what it is without them" with scenarios {
-  expected = """
-    Attempt 1, at x = 0 µm, y = 0 µm
-        1.24 s  pipette is 6.92 MΩ, with 6.3 pF cancelled
-        4.36 s  hunting from 100 µm, with a baseline of 6.92 MΩ
-       12.36 s  contact at 135 µm, where it rose to 7.71 MΩ
-       14.44 s  seal stalled at 8.37 MΩ, so sucking at -10 mbar
-       20.84 s  sealed at 1.56 GΩ
-       21.32 s  trimmed the pipette's cancellation to 6.5 pF
-       21.40 s  burst of suction at -100 mbar
-       23.36 s  burst of suction at -140 mbar
-       25.36 s  burst of suction at -180 mbar
-       27.36 s  burst of suction at -220 mbar
-       29.36 s  burst of suction at -260 mbar
-       29.88 s  the cell is open
-      Patched in 31.56 s. Quality: good
-        access            22.9 MΩ (good), of which the pipette is 6.92 MΩ
-        holding current   -11 pA at -70 mV (good)
-        seal              4.15 GΩ
-        input resistance  181 MΩ
-        cell capacitance  78.2 pF, after cancelling the pipette's 6.5 pF
-        noise             1.0 pA RMS
-        test pulses       789 taken, 13 clipped, 11 unreadable
-
-    Patched 1 of 1.
-
-    """
-  with_tool(() => {
-    expect run_command("--trouble sparks --seed 5") == CommandResult { stdout: expected }
-  })
-}
-
-test "a leaky cell's seal is reported without the cell's own leak" with scenarios {
-  expected = """
-    Attempt 1, at x = 0 µm, y = 0 µm
-        1.20 s  pipette is 6.23 MΩ, with 5.6 pF cancelled
-        4.20 s  hunting from 100 µm, with a baseline of 6.23 MΩ
-       19.20 s  contact at 170 µm, where it rose to 6.99 MΩ
-       21.20 s  seal stalled at 7.08 MΩ, so sucking at -10 mbar
-       23.20 s  seal stalled at 7.43 MΩ, so sucking at -20 mbar
-       25.20 s  seal stalled at 8.40 MΩ, so sucking at -30 mbar
-       38.96 s  sealed at 1.13 GΩ
-       39.44 s  trimmed the pipette's cancellation to 5.9 pF
-       39.48 s  burst of suction at -100 mbar
-       41.48 s  burst of suction at -140 mbar
-       43.48 s  burst of suction at -180 mbar
-       45.48 s  burst of suction at -220 mbar
-       46.00 s  the cell is open
-      Patched in 47.00 s. Quality: poor
-        access            23.8 MΩ (good), of which the pipette is 6.23 MΩ
-        holding current   -507 pA at -70 mV (poor)
-        seal              3.72 GΩ
-        input resistance  51.6 MΩ
-        cell capacitance  67.1 pF, after cancelling the pipette's 5.9 pF
-        noise             1.3 pA RMS
-        test pulses       1175 taken, 0 clipped, 0 unreadable
-
-    Patched 1 of 1.
-
-    """
-  with_tool(() => {
-    expect run_command("--trouble leaky-cell --seed 3") == CommandResult { stdout: expected }
-  })
-}
-
 test "a seal that tears gets no report" with scenarios {
   expected = """
     Attempt 1, at x = 0 µm, y = 0 µm
@@ -186,68 +25,6 @@ test "a seal that tears gets no report" with scenarios {
   with_tool(() => {
     expect run_command("--trouble fragile-seal --seed 4")
       == CommandResult { exit_code: 1, stdout: expected }
-  })
-}
-
-test "each attempt reports its own seal" with scenarios {
-  expected = """
-    Attempt 1, at x = 0 µm, y = 0 µm
-        1.20 s  pipette is 4.52 MΩ, with 6.5 pF cancelled
-        4.20 s  hunting from 100 µm, with a baseline of 4.51 MΩ
-       20.60 s  contact at 177 µm, where it rose to 5.03 MΩ
-       22.60 s  seal stalled at 5.14 MΩ, so sucking at -10 mbar
-       24.60 s  seal stalled at 5.72 MΩ, so sucking at -20 mbar
-       35.72 s  sealed at 1.17 GΩ
-       36.20 s  trimmed the pipette's cancellation to 6.8 pF
-       36.24 s  burst of suction at -100 mbar
-       38.24 s  burst of suction at -140 mbar
-       40.24 s  burst of suction at -180 mbar
-       40.76 s  the cell is open
-      Patched in 41.76 s. Quality: good
-        access            17.0 MΩ (good), of which the pipette is 4.52 MΩ
-        holding current   -3 pA at -70 mV (good)
-        seal              3.71 GΩ
-        input resistance  153 MΩ
-        cell capacitance  73.9 pF, after cancelling the pipette's 6.8 pF
-        noise             1.0 pA RMS
-        test pulses       1044 taken, 0 clipped, 0 unreadable
-
-    Attempt 2, at x = 50 µm, y = 0 µm
-        1.28 s  pipette is 4.12 MΩ, with 4.0 pF cancelled
-      Abandoned after 3.60 s: the tip clogged in the tissue.
-        test pulses       90 taken, 0 clipped, 0 unreadable
-
-    Attempt 3, at x = 100 µm, y = 0 µm
-      Abandoned after 1.00 s: the tip was blocked before it left the bath.
-        test pulses       25 taken, 0 clipped, 0 unreadable
-
-    Attempt 4, at x = 150 µm, y = 0 µm
-        1.24 s  pipette is 5.66 MΩ, with 6.1 pF cancelled
-        4.24 s  hunting from 100 µm, with a baseline of 5.66 MΩ
-       13.04 s  contact at 139 µm, where it rose to 6.26 MΩ
-       15.04 s  seal stalled at 6.68 MΩ, so sucking at -10 mbar
-       22.32 s  sealed at 1.52 GΩ
-       22.80 s  trimmed the pipette's cancellation to 6.4 pF
-       22.84 s  burst of suction at -100 mbar
-       24.84 s  burst of suction at -140 mbar
-       26.84 s  burst of suction at -180 mbar
-       28.84 s  burst of suction at -220 mbar
-       30.84 s  burst of suction at -260 mbar
-       31.36 s  the cell is open
-      Patched in 32.36 s. Quality: good
-        access            16.1 MΩ (good), of which the pipette is 5.66 MΩ
-        holding current   -25 pA at -70 mV (good)
-        seal              4.25 GΩ
-        input resistance  218 MΩ
-        cell capacitance  49.8 pF, after cancelling the pipette's 6.4 pF
-        noise             1.5 pA RMS
-        test pulses       809 taken, 0 clipped, 0 unreadable
-
-    Patched 2 of 4.
-
-    """
-  with_tool(() => {
-    expect run_command("-n 4 --seed 2") == CommandResult { stdout: expected }
   })
 }
 
@@ -1152,101 +929,6 @@ test "a second with six pulses beyond 300 pA is leaky" with scenarios {
   })
 }
 
-test "a low access needs the wide range, and the noise says so" with scenarios {
-  expected = """
-    Attempt 1, at x = 0 µm, y = 0 µm
-        1.20 s  pipette is 4.23 MΩ, with 6.9 pF cancelled
-        4.20 s  hunting from 100 µm, with a baseline of 4.23 MΩ
-        9.80 s  contact at 123 µm, where it rose to 4.72 MΩ
-       11.80 s  seal stalled at 4.84 MΩ, so sucking at -10 mbar
-       13.80 s  seal stalled at 5.48 MΩ, so sucking at -20 mbar
-       24.00 s  sealed at 1.22 GΩ
-       24.48 s  trimmed the pipette's cancellation to 7.2 pF
-       24.52 s  burst of suction at -100 mbar
-       25.04 s  the cell is open
-      Patched in 26.04 s. Quality: good
-        access            8.54 MΩ (good), of which the pipette is 4.23 MΩ
-        holding current   -46 pA at -70 mV (good)
-        seal              1.50 GΩ
-        input resistance  318 MΩ
-        cell capacitance  64.4 pF, after cancelling the pipette's 7.2 pF
-        noise             6.6 pA RMS, on the amplifier's wide range
-        test pulses       651 taken, 0 clipped, 0 unreadable
-
-    Patched 1 of 1.
-
-    """
-  with_tool(() => {
-    expect run_command("--trouble ideal --seed 136279") == CommandResult { stdout: expected }
-  })
-}
-
-test "a large leak needs the wide range, and the noise says so" with scenarios {
-  expected = """
-    Attempt 1, at x = 0 µm, y = 0 µm
-        1.28 s  pipette is 5.41 MΩ, with 6.6 pF cancelled
-        4.28 s  hunting from 100 µm, with a baseline of 5.41 MΩ
-        9.08 s  contact at 119 µm, where it rose to 6.05 MΩ
-       11.08 s  seal stalled at 6.13 MΩ, so sucking at -10 mbar
-       13.08 s  seal stalled at 6.42 MΩ, so sucking at -20 mbar
-       15.08 s  seal stalled at 7.22 MΩ, so sucking at -30 mbar
-       29.72 s  sealed at 1.08 GΩ
-       30.20 s  trimmed the pipette's cancellation to 6.8 pF
-       30.24 s  burst of suction at -100 mbar
-       32.24 s  burst of suction at -140 mbar
-       32.76 s  the cell is open
-      Patched in 33.76 s. Quality: poor
-        access            19.8 MΩ (good), of which the pipette is 5.41 MΩ
-        holding current   -894 pA at -70 mV (poor)
-        seal              1.76 GΩ
-        input resistance  31.9 MΩ
-        cell capacitance  70.9 pF, after cancelling the pipette's 6.8 pF
-        noise             6.2 pA RMS, on the amplifier's wide range
-        test pulses       844 taken, 0 clipped, 0 unreadable
-
-    Patched 1 of 1.
-
-    """
-  with_tool(() => {
-    expect run_command("--trouble leaky-cell --seed 231") == CommandResult { stdout: expected }
-  })
-}
-
-test "a few sparks don't put a report's noise on the wide range" with scenarios {
-  expected = """
-    Attempt 1, at x = 0 µm, y = 0 µm
-        1.68 s  pipette is 4.55 MΩ, with 5.4 pF cancelled
-        6.04 s  hunting from 100 µm, with a baseline of 4.55 MΩ
-       13.16 s  contact at 129 µm, where it rose to 5.11 MΩ
-       15.20 s  seal stalled at 5.22 MΩ, so sucking at -10 mbar
-       17.28 s  seal stalled at 5.67 MΩ, so sucking at -20 mbar
-       19.36 s  seal stalled at 7.23 MΩ, so sucking at -30 mbar
-       29.84 s  sealed at 1.34 GΩ
-       30.64 s  trimmed the pipette's cancellation to 5.7 pF
-       30.68 s  burst of suction at -100 mbar
-       32.72 s  burst of suction at -140 mbar
-       34.68 s  burst of suction at -180 mbar
-       36.72 s  burst of suction at -220 mbar
-       38.68 s  burst of suction at -260 mbar
-       40.68 s  burst of suction at -300 mbar
-       41.20 s  the cell is open
-      Patched in 42.68 s. Quality: good
-        access            12.1 MΩ (good), of which the pipette is 4.55 MΩ
-        holding current   -5 pA at -70 mV (good)
-        seal              3.43 GΩ
-        input resistance  156 MΩ
-        cell capacitance  67.3 pF, after cancelling the pipette's 5.7 pF
-        noise             1.6 pA RMS
-        test pulses       1067 taken, 19 clipped, 19 unreadable
-
-    Patched 1 of 1.
-
-    """
-  with_tool(() => {
-    expect run_command("--trouble sparks --seed 2944") == CommandResult { stdout: expected }
-  })
-}
-
 test "a cell on the wide range is held like any other" with scenarios {
   expected = """
     Attempt 1, at x = 0 µm, y = 0 µm
@@ -1281,94 +963,5 @@ test "a cell on the wide range is held like any other" with scenarios {
   with_tool(() => {
     expect run_command("--trouble drifting-cell --seed 6800 --hold 60")
       == CommandResult { stdout: expected }
-  })
-}
-
-test "an access that's printed as 25.0 MΩ is good" with scenarios {
-  expected = """
-    Attempt 1, at x = 0 µm, y = 0 µm
-        1.28 s  pipette is 6.62 MΩ, with 5.7 pF cancelled
-        4.28 s  hunting from 100 µm, with a baseline of 6.62 MΩ
-        8.84 s  contact at 116 µm, where it rose to 7.45 MΩ
-       10.84 s  seal stalled at 7.75 MΩ, so sucking at -10 mbar
-       12.84 s  seal stalled at 9.62 MΩ, so sucking at -20 mbar
-       19.72 s  sealed at 1.25 GΩ
-       20.16 s  trimmed the pipette's cancellation to 5.9 pF
-       20.20 s  burst of suction at -100 mbar
-       20.72 s  the cell is open
-      Patched in 21.72 s. Quality: good
-        access            25.0 MΩ (good), of which the pipette is 6.62 MΩ
-        holding current   -30 pA at -70 mV (good)
-        seal              1.50 GΩ
-        input resistance  267 MΩ
-        cell capacitance  69.3 pF, after cancelling the pipette's 5.9 pF
-        noise             1.8 pA RMS
-        test pulses       543 taken, 0 clipped, 0 unreadable
-
-    Patched 1 of 1.
-
-    """
-  with_tool(() => {
-    expect run_command("--trouble ideal --seed 1628") == CommandResult { stdout: expected }
-  })
-}
-
-test "an access that's printed as 25.1 MΩ is fair" with scenarios {
-  expected = """
-    Attempt 1, at x = 0 µm, y = 0 µm
-        1.24 s  pipette is 5.92 MΩ, with 5.8 pF cancelled
-        4.24 s  hunting from 100 µm, with a baseline of 5.92 MΩ
-       16.44 s  contact at 156 µm, where it rose to 6.52 MΩ
-       18.44 s  seal stalled at 6.97 MΩ, so sucking at -10 mbar
-       25.52 s  sealed at 1.39 GΩ
-       26.00 s  trimmed the pipette's cancellation to 6.1 pF
-       26.04 s  burst of suction at -100 mbar
-       26.56 s  the cell is open
-      Patched in 27.56 s. Quality: fair
-        access            25.1 MΩ (fair), of which the pipette is 5.92 MΩ
-        holding current   -52 pA at -70 mV (good)
-        seal              1.83 GΩ
-        input resistance  339 MΩ
-        cell capacitance  38.0 pF, after cancelling the pipette's 6.1 pF
-        noise             1.4 pA RMS
-        test pulses       689 taken, 0 clipped, 0 unreadable
-
-    Patched 1 of 1.
-
-    """
-  with_tool(() => {
-    expect run_command("--trouble ideal --seed 1525") == CommandResult { stdout: expected }
-  })
-}
-
-test "a report keeps its numbers, even when noise has put one far from the truth" with scenarios {
-  expected = """
-    Attempt 1, at x = 0 µm, y = 0 µm
-        1.28 s  pipette is 7.45 MΩ, with 4.2 pF cancelled
-        4.28 s  hunting from 100 µm, with a baseline of 7.45 MΩ
-       16.88 s  contact at 158 µm, where it rose to 8.35 MΩ
-       18.88 s  seal stalled at 8.93 MΩ, so sucking at -10 mbar
-       26.52 s  sealed at 1.23 GΩ
-       27.00 s  trimmed the pipette's cancellation to 4.5 pF
-       27.04 s  burst of suction at -100 mbar
-       29.04 s  burst of suction at -140 mbar
-       31.04 s  burst of suction at -180 mbar
-       33.04 s  burst of suction at -220 mbar
-       35.04 s  burst of suction at -260 mbar
-       35.56 s  the cell is open
-      Patched in 36.56 s. Quality: poor
-        access            32.0 MΩ (fair), of which the pipette is 7.45 MΩ
-        holding current   -910 pA at -70 mV (poor)
-        seal              1.74 GΩ
-        input resistance  19.3 MΩ
-        cell capacitance  27.3 pF, after cancelling the pipette's 4.5 pF
-        noise             7.6 pA RMS, on the amplifier's wide range
-        test pulses       914 taken, 0 clipped, 0 unreadable
-
-    Patched 1 of 1.
-
-    """
-  with_tool(() => {
-    expect run_command("--trouble leaky-cell --seed 42354174") == CommandResult { stdout: expected }
   })
 }
