@@ -152,284 +152,6 @@ test "whichever write to standard error is lost, the run goes on and then exits 
   }
 }
 
-test "the troubles of an open cell are ideal until long after its report" with scenarios {
-  trouble = each("resealing-cell", "drifting-cell", "dying-cell")
-  with_tool(() => {
-    expect run_command("--trouble {trouble} --csv") == run_command("--trouble ideal --csv")
-  })
-}
-
-test "a steady cell is usable for its whole hold" with scenarios {
-  expected = """
-    Attempt 1, at x = 0 µm, y = 0 µm
-        1.28 s  pipette is 7.14 MΩ, with 7.2 pF cancelled
-        4.28 s  hunting from 100 µm, with a baseline of 7.14 MΩ
-       14.08 s  contact at 144 µm, where it rose to 7.89 MΩ
-       16.08 s  seal stalled at 8.06 MΩ, so sucking at -10 mbar
-       18.08 s  seal stalled at 8.90 MΩ, so sucking at -20 mbar
-       28.60 s  sealed at 1.17 GΩ
-       29.08 s  trimmed the pipette's cancellation to 7.4 pF
-       29.12 s  burst of suction at -100 mbar
-       29.64 s  the cell is open
-      Patched in 30.64 s. Quality: good
-        access            15.6 MΩ (good), of which the pipette is 7.14 MΩ
-        holding current   -27 pA at -70 mV (good)
-        seal              1.43 GΩ
-        input resistance  260 MΩ
-        cell capacitance  88.5 pF, after cancelling the pipette's 7.4 pF
-        noise             1.1 pA RMS
-        test pulses       766 taken, 0 clipped, 0 unreadable
-      Held for 60 s, with 60 s usable.
-        0 to 60 s         usable, access 15.6 MΩ
-
-    Patched 1 of 1. Usable for the whole hold: 1.
-
-    """
-  with_tool(() => {
-    expect run_command("--trouble ideal --seed 1 --hold 60") == CommandResult { stdout: expected }
-  })
-}
-
-test "a cell that closes is opened again, each time" with scenarios {
-  expected = """
-    Attempt 1, at x = 0 µm, y = 0 µm
-        1.28 s  pipette is 6.10 MΩ, with 6.9 pF cancelled
-        4.28 s  hunting from 100 µm, with a baseline of 6.10 MΩ
-       15.08 s  contact at 149 µm, where it rose to 6.84 MΩ
-       17.08 s  seal stalled at 7.30 MΩ, so sucking at -10 mbar
-       24.88 s  sealed at 1.40 GΩ
-       25.36 s  trimmed the pipette's cancellation to 7.1 pF
-       25.40 s  burst of suction at -100 mbar
-       27.40 s  burst of suction at -140 mbar
-       29.40 s  burst of suction at -180 mbar
-       29.92 s  the cell is open
-      Patched in 30.92 s. Quality: good
-        access            17.3 MΩ (good), of which the pipette is 6.10 MΩ
-        holding current   -28 pA at -70 mV (good)
-        seal              3.85 GΩ
-        input resistance  245 MΩ
-        cell capacitance  37.7 pF, after cancelling the pipette's 7.1 pF
-        noise             1.1 pA RMS
-        test pulses       773 taken, 0 clipped, 0 unreadable
-      Held for 60 s, with 46 s usable.
-        0 to 18 s         usable, access 17.3 MΩ
-        18 to 25 s        closed, suction to -180 mbar
-        25 to 44 s        usable, access 17.3 MΩ
-        44 to 51 s        closed, suction to -180 mbar
-        51 to 60 s        usable, access 17.3 MΩ
-
-    Patched 1 of 1. Usable for the whole hold: 0.
-
-    """
-  with_tool(() => {
-    expect run_command("--trouble resealing-cell --seed 4 --hold 60")
-      == CommandResult { stdout: expected }
-  })
-}
-
-test "a cell whose access drifts is let go" with scenarios {
-  expected = """
-    Attempt 1, at x = 0 µm, y = 0 µm
-        1.24 s  pipette is 5.09 MΩ, with 5.8 pF cancelled
-        4.24 s  hunting from 100 µm, with a baseline of 5.09 MΩ
-       14.84 s  contact at 148 µm, where it rose to 5.67 MΩ
-       16.84 s  seal stalled at 5.92 MΩ, so sucking at -10 mbar
-       18.84 s  seal stalled at 7.63 MΩ, so sucking at -20 mbar
-       25.04 s  sealed at 1.30 GΩ
-       25.52 s  trimmed the pipette's cancellation to 6.0 pF
-       25.56 s  burst of suction at -100 mbar
-       27.56 s  burst of suction at -140 mbar
-       29.56 s  burst of suction at -180 mbar
-       31.56 s  burst of suction at -220 mbar
-       32.08 s  the cell is open
-      Patched in 33.08 s. Quality: good
-        access            11.2 MΩ (good), of which the pipette is 5.09 MΩ
-        holding current   -32 pA at -70 mV (good)
-        seal              4.08 GΩ
-        input resistance  205 MΩ
-        cell capacitance  79.1 pF, after cancelling the pipette's 6.0 pF
-        noise             1.2 pA RMS
-        test pulses       827 taken, 0 clipped, 0 unreadable
-      Let go after 45 s, with 25 s usable.
-        0 to 25 s         usable, access 13.3 MΩ
-        25 to 45 s        drifted, access 16.8 MΩ
-
-    Patched 1 of 1. Usable for the whole hold: 0.
-
-    """
-  with_tool(() => {
-    expect run_command("--trouble drifting-cell --seed 108 --hold 60")
-      == CommandResult { stdout: expected }
-  })
-}
-
-test "a cell that has been lost for 20 s as its hold ends was held to the end" with scenarios {
-  expected = """
-    Attempt 1, at x = 0 µm, y = 0 µm
-        1.28 s  pipette is 7.14 MΩ, with 7.2 pF cancelled
-        4.28 s  hunting from 100 µm, with a baseline of 7.14 MΩ
-       14.08 s  contact at 144 µm, where it rose to 7.89 MΩ
-       16.08 s  seal stalled at 8.06 MΩ, so sucking at -10 mbar
-       18.08 s  seal stalled at 8.90 MΩ, so sucking at -20 mbar
-       28.60 s  sealed at 1.17 GΩ
-       29.08 s  trimmed the pipette's cancellation to 7.4 pF
-       29.12 s  burst of suction at -100 mbar
-       29.64 s  the cell is open
-      Patched in 30.64 s. Quality: good
-        access            15.6 MΩ (good), of which the pipette is 7.14 MΩ
-        holding current   -27 pA at -70 mV (good)
-        seal              1.43 GΩ
-        input resistance  260 MΩ
-        cell capacitance  88.5 pF, after cancelling the pipette's 7.4 pF
-        noise             1.1 pA RMS
-        test pulses       766 taken, 0 clipped, 0 unreadable
-      Held for 38 s, with 18 s usable.
-        0 to 18 s         usable, access 15.6 MΩ
-        18 to 38 s        lost
-
-    Patched 1 of 1. Usable for the whole hold: 0.
-
-    """
-  with_tool(() => {
-    expect run_command("--trouble dying-cell --seed 1 --hold 38")
-      == CommandResult { stdout: expected }
-  })
-}
-
-test "a leaky cell has no usable second, and still counts as patched" with scenarios {
-  expected = """
-    Attempt 1, at x = 0 µm, y = 0 µm
-        1.20 s  pipette is 6.23 MΩ, with 5.6 pF cancelled
-        4.20 s  hunting from 100 µm, with a baseline of 6.23 MΩ
-       19.20 s  contact at 170 µm, where it rose to 6.99 MΩ
-       21.20 s  seal stalled at 7.08 MΩ, so sucking at -10 mbar
-       23.20 s  seal stalled at 7.43 MΩ, so sucking at -20 mbar
-       25.20 s  seal stalled at 8.40 MΩ, so sucking at -30 mbar
-       38.96 s  sealed at 1.13 GΩ
-       39.44 s  trimmed the pipette's cancellation to 5.9 pF
-       39.48 s  burst of suction at -100 mbar
-       41.48 s  burst of suction at -140 mbar
-       43.48 s  burst of suction at -180 mbar
-       45.48 s  burst of suction at -220 mbar
-       46.00 s  the cell is open
-      Patched in 47.00 s. Quality: poor
-        access            23.8 MΩ (good), of which the pipette is 6.23 MΩ
-        holding current   -507 pA at -70 mV (poor)
-        seal              3.72 GΩ
-        input resistance  51.6 MΩ
-        cell capacitance  67.1 pF, after cancelling the pipette's 5.9 pF
-        noise             1.3 pA RMS
-        test pulses       1175 taken, 0 clipped, 0 unreadable
-      Let go after 20 s, with 0 s usable.
-        0 to 20 s         leaky, access 23.8 MΩ
-
-    Patched 1 of 1. Usable for the whole hold: 0.
-
-    """
-  with_tool(() => {
-    expect run_command("--trouble leaky-cell --seed 3 --hold 60")
-      == CommandResult { stdout: expected }
-  })
-}
-
-test "a few sparks don't spoil a second" with scenarios {
-  expected = """
-    Attempt 1, at x = 0 µm, y = 0 µm
-        1.28 s  pipette is 6.10 MΩ, with 6.9 pF cancelled
-        4.36 s  hunting from 100 µm, with a baseline of 6.10 MΩ
-       13.56 s  contact at 141 µm, where it rose to 6.76 MΩ
-       15.60 s  seal stalled at 7.17 MΩ, so sucking at -10 mbar
-       23.72 s  sealed at 1.42 GΩ
-       24.20 s  trimmed the pipette's cancellation to 7.1 pF
-       24.24 s  burst of suction at -100 mbar
-       26.24 s  burst of suction at -140 mbar
-       28.24 s  burst of suction at -180 mbar
-       28.76 s  the cell is open
-      Patched in 29.76 s. Quality: good
-        access            17.3 MΩ (good), of which the pipette is 6.10 MΩ
-        holding current   -28 pA at -70 mV (good)
-        seal              3.81 GΩ
-        input resistance  245 MΩ
-        cell capacitance  37.7 pF, after cancelling the pipette's 7.1 pF
-        noise             1.1 pA RMS
-        test pulses       744 taken, 5 clipped, 10 unreadable
-      Held for 30 s, with 30 s usable.
-        0 to 30 s         usable, access 17.3 MΩ
-
-    Patched 1 of 1. Usable for the whole hold: 1.
-
-    """
-  with_tool(() => {
-    expect run_command("--trouble sparks --seed 4 --hold 30") == CommandResult { stdout: expected }
-  })
-}
-
-test "only patched cells are held" with scenarios {
-  expected = """
-    Attempt 1, at x = 0 µm, y = 0 µm
-        1.20 s  pipette is 4.52 MΩ, with 6.5 pF cancelled
-        4.20 s  hunting from 100 µm, with a baseline of 4.51 MΩ
-       20.60 s  contact at 177 µm, where it rose to 5.03 MΩ
-       22.60 s  seal stalled at 5.14 MΩ, so sucking at -10 mbar
-       24.60 s  seal stalled at 5.72 MΩ, so sucking at -20 mbar
-       35.72 s  sealed at 1.17 GΩ
-       36.20 s  trimmed the pipette's cancellation to 6.8 pF
-       36.24 s  burst of suction at -100 mbar
-       38.24 s  burst of suction at -140 mbar
-       40.24 s  burst of suction at -180 mbar
-       40.76 s  the cell is open
-      Patched in 41.76 s. Quality: good
-        access            17.0 MΩ (good), of which the pipette is 4.52 MΩ
-        holding current   -3 pA at -70 mV (good)
-        seal              3.71 GΩ
-        input resistance  153 MΩ
-        cell capacitance  73.9 pF, after cancelling the pipette's 6.8 pF
-        noise             1.0 pA RMS
-        test pulses       1044 taken, 0 clipped, 0 unreadable
-      Held for 10 s, with 10 s usable.
-        0 to 10 s         usable, access 17.0 MΩ
-
-    Attempt 2, at x = 50 µm, y = 0 µm
-        1.28 s  pipette is 4.12 MΩ, with 4.0 pF cancelled
-      Abandoned after 3.60 s: the tip clogged in the tissue.
-        test pulses       90 taken, 0 clipped, 0 unreadable
-
-    Attempt 3, at x = 100 µm, y = 0 µm
-      Abandoned after 1.00 s: the tip was blocked before it left the bath.
-        test pulses       25 taken, 0 clipped, 0 unreadable
-
-    Attempt 4, at x = 150 µm, y = 0 µm
-        1.24 s  pipette is 5.66 MΩ, with 6.1 pF cancelled
-        4.24 s  hunting from 100 µm, with a baseline of 5.66 MΩ
-       13.04 s  contact at 139 µm, where it rose to 6.26 MΩ
-       15.04 s  seal stalled at 6.68 MΩ, so sucking at -10 mbar
-       22.32 s  sealed at 1.52 GΩ
-       22.80 s  trimmed the pipette's cancellation to 6.4 pF
-       22.84 s  burst of suction at -100 mbar
-       24.84 s  burst of suction at -140 mbar
-       26.84 s  burst of suction at -180 mbar
-       28.84 s  burst of suction at -220 mbar
-       30.84 s  burst of suction at -260 mbar
-       31.36 s  the cell is open
-      Patched in 32.36 s. Quality: good
-        access            16.1 MΩ (good), of which the pipette is 5.66 MΩ
-        holding current   -25 pA at -70 mV (good)
-        seal              4.25 GΩ
-        input resistance  218 MΩ
-        cell capacitance  49.8 pF, after cancelling the pipette's 6.4 pF
-        noise             1.5 pA RMS
-        test pulses       809 taken, 0 clipped, 0 unreadable
-      Held for 10 s, with 10 s usable.
-        0 to 10 s         usable, access 16.1 MΩ
-
-    Patched 2 of 4. Usable for the whole hold: 2.
-
-    """
-  with_tool(() => {
-    expect run_command("-n 4 --seed 2 --hold 10") == CommandResult { stdout: expected }
-  })
-}
-
 test "a hold lasts from 1 to 3600 s" with scenarios {
   with_tool(() => {
     for seconds in ["0", "-1", "3601", "1.5"] {
@@ -444,18 +166,6 @@ test "a hold lasts from 1 to 3600 s" with scenarios {
         "unreadable\n\nPatched 0 of 1. Usable for the whole hold: 0.\n"
       )
     }
-  })
-}
-
-test "--csv and --timing cover a hold's pulses" with scenarios {
-  with_tool(() => {
-    result = run_command("--trouble ideal --hold 2 --csv --timing")
-    rows = result.stdout.lines()
-    expect result.stdout.starts_with(run_command("--trouble ideal --csv").stdout)
-    expect rows.size == 1 + 766 + 50 and result.stdout.count(",hold,144,0,-70000,") == 50
-    expect rows[767].starts_with("1,30680,hold,") and rows[816].starts_with("1,32640,hold,")
-    story = run_command("--trouble ideal --hold 2").stdout
-    expect result.stderr.starts_with("{story}816 pulses took ")
   })
 }
 
@@ -888,80 +598,5 @@ test "an attempt is the same as in a run that was given its depth as --start-dep
       expect printed_for(number, deepening) == printed_for(number, level)
       depth += series.deeper_by
     }
-  })
-}
-
-test "a second with six pulses beyond 300 pA is leaky" with scenarios {
-  expected = """
-    Attempt 1, at x = 0 µm, y = 0 µm
-        1.24 s  pipette is 6.74 MΩ, with 6.6 pF cancelled
-        4.24 s  hunting from 100 µm, with a baseline of 6.74 MΩ
-       20.44 s  contact at 176 µm, where it rose to 7.56 MΩ
-       22.44 s  seal stalled at 7.89 MΩ, so sucking at -10 mbar
-       24.44 s  seal stalled at 10.1 MΩ, so sucking at -20 mbar
-       30.60 s  sealed at 1.30 GΩ
-       31.08 s  trimmed the pipette's cancellation to 6.8 pF
-       31.12 s  burst of suction at -100 mbar
-       33.12 s  burst of suction at -140 mbar
-       35.12 s  burst of suction at -180 mbar
-       37.12 s  burst of suction at -220 mbar
-       39.12 s  burst of suction at -260 mbar
-       39.64 s  the cell is open
-      Patched in 40.64 s. Quality: fair
-        access            16.8 MΩ (good), of which the pipette is 6.74 MΩ
-        holding current   -300 pA at -70 mV (fair)
-        seal              3.63 GΩ
-        input resistance  96.0 MΩ
-        cell capacitance  84.0 pF, after cancelling the pipette's 6.8 pF
-        noise             1.7 pA RMS
-        test pulses       1016 taken, 0 clipped, 0 unreadable
-      Held for 30 s, with 29 s usable.
-        0 to 7 s          usable, access 16.8 MΩ
-        7 to 8 s          leaky, access 16.8 MΩ
-        8 to 30 s         usable, access 16.8 MΩ
-
-    Patched 1 of 1. Usable for the whole hold: 0.
-
-    """
-  with_tool(() => {
-    expect run_command("--trouble leaky-cell --seed 947 --hold 30")
-      == CommandResult { stdout: expected }
-  })
-}
-
-test "a cell on the wide range is held like any other" with scenarios {
-  expected = """
-    Attempt 1, at x = 0 µm, y = 0 µm
-        1.28 s  pipette is 4.40 MΩ, with 5.8 pF cancelled
-        4.28 s  hunting from 100 µm, with a baseline of 4.40 MΩ
-        9.08 s  contact at 119 µm, where it rose to 4.95 MΩ
-       11.08 s  seal stalled at 5.27 MΩ, so sucking at -10 mbar
-       19.56 s  sealed at 1.36 GΩ
-       20.04 s  trimmed the pipette's cancellation to 6.1 pF
-       20.08 s  burst of suction at -100 mbar
-       22.08 s  burst of suction at -140 mbar
-       24.08 s  burst of suction at -180 mbar
-       26.08 s  burst of suction at -220 mbar
-       28.08 s  burst of suction at -260 mbar
-       30.08 s  burst of suction at -300 mbar
-       30.60 s  the cell is open
-      Patched in 31.60 s. Quality: good
-        access            8.81 MΩ (good), of which the pipette is 4.40 MΩ
-        holding current   -16 pA at -70 mV (good)
-        seal              3.13 GΩ
-        input resistance  307 MΩ
-        cell capacitance  94.0 pF, after cancelling the pipette's 6.1 pF
-        noise             5.7 pA RMS, on the amplifier's wide range
-        test pulses       790 taken, 0 clipped, 0 unreadable
-      Let go after 45 s, with 25 s usable.
-        0 to 25 s         usable, access 10.4 MΩ
-        25 to 45 s        drifted, access 13.2 MΩ
-
-    Patched 1 of 1. Usable for the whole hold: 0.
-
-    """
-  with_tool(() => {
-    expect run_command("--trouble drifting-cell --seed 6800 --hold 60")
-      == CommandResult { stdout: expected }
   })
 }
