@@ -20,6 +20,22 @@ test "a seal that tears gets no report" {
   )
 }
 
+test "a seal that never forms gets suction up to 60 mbar, and is given up after 60 s" {
+  expect_transcript(
+    "--trouble dirty-tip --seed 5",
+    ["21.60 s  contact", "sucking at -60 mbar", "after 81.60 s: no gigaseal formed."],
+    exit_code: 1,
+  )
+}
+
+test "a membrane that holds through the strongest burst is given up" {
+  expect_transcript(
+    "--trouble tough-membrane --seed 5",
+    ["burst of suction at -340 mbar", "the membrane wouldn't open."],
+    exit_code: 1,
+  )
+}
+
 test "attempts differ, and one patched cell among them is a success" {
   result = autopatch("-n 4 --seed 2")
   pipettes = result.stdout.lines().filter(line => line.contains(" s  pipette is "))

@@ -1,7 +1,7 @@
 // What --csv and --timing print, and on which stream.
 import server/scenarios
 import /src/pulse_log
-import ./tool { autopatch }
+import ./tool { autopatch, transcript_of }
 
 with scenarios
 
@@ -21,4 +21,10 @@ test "the story and --timing count the same pulses as --csv prints" {
   expect clipped > 0 and unreadable > 0
   expect result.stderr.contains(" {taken} taken, {clipped} clipped, {unreadable} unreadable\n")
   expect result.stderr.contains("\n{taken} pulses took ")
+}
+
+test "the rows of an attempt that's abandoned in the bath show the cancellation settling" {
+  result = autopatch("--trouble broken-tip --csv")
+  expect result.exit_code == 1 and result.stdout == transcript_of("--trouble broken-tip --csv")
+  expect result.stderr.contains("the tip is broken")
 }

@@ -49,8 +49,11 @@ test "a deeper start leaves the depth limit where it was" {
 }
 
 test "the last attempt may start at the depth limit" {
-  output = autopatch("-n 3 --deeper-by 100 --trouble no-cell").stdout
-  expect output.contains("hunting from 300 µm") and output.ends_with("Patched 0 of 3.\n")
+  expect_transcript(
+    "-n 3 --deeper-by 100 --trouble no-cell",
+    ["hunting from 300 µm", "Patched 0 of 3."],
+    exit_code: 1,
+  )
 }
 
 test "a cell that's found from a deeper start is held like any other" {

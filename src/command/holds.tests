@@ -1,6 +1,6 @@
 // What --hold does, and what it prints.
-import server/scenarios
-import ./tool { autopatch, expect_transcript }
+import server/scenarios { CommandResult }
+import ./tool { autopatch, expect_transcript, transcript_of }
 
 with scenarios
 
@@ -18,6 +18,12 @@ test "only patched cells are held" {
     "Held for 10 s",
     "Usable for the whole hold: 2.",
   ])
+}
+
+test "a run that patches no cell says that none was usable" {
+  unheld = transcript_of("--trouble static-storm")
+  stdout = unheld.replace("Patched 0 of 1.", "Patched 0 of 1. Usable for the whole hold: 0.")
+  expect autopatch("--trouble static-storm --hold 5") == CommandResult { exit_code: 1, stdout }
 }
 
 test "the troubles of an open cell are ideal until long after its report" {
@@ -53,6 +59,13 @@ test "a few sparks don't spoil a second" {
   expect_transcript("--trouble sparks --seed 4 --hold 30", ["Held for 30 s, with 30 s usable."])
 }
 
+test "one unclear second keeps a cell from being usable for its whole hold" {
+  expect_transcript("--trouble sparks --seed 393 --hold 120", [
+    "98 to 99 s        unclear",
+    "Usable for the whole hold: 0.",
+  ])
+}
+
 test "a cell on the wide range is held like any other" {
   expect_transcript("--trouble drifting-cell --seed 6800 --hold 60", [
     "on the amplifier's wide range",
@@ -81,4 +94,10 @@ test "a cell that has been lost for 20 s as its hold ends was held to the end" {
     "Held for 38 s",
     "18 to 38 s        lost",
   ])
+}
+
+test "a cell that has been lost for 20 s with a second still to go is let go" {
+  held_to_the_end = transcript_of("--trouble dying-cell --seed 1 --hold 38")
+  stdout = held_to_the_end.replace("Held for 38 s", "Let go after 38 s")
+  expect autopatch("--trouble dying-cell --seed 1 --hold 39") == CommandResult { stdout }
 }

@@ -39,6 +39,7 @@ test "--deeper-by takes an integer from 0 to 20000, and --help lists it" {
 
 test "a run that would start an attempt beyond the depth limit moves nothing" {
   arguments = each(
+    "-n 6 --deeper-by 50",
     "-n 3 --deeper-by 100 --depth-limit 299",
     "-n 4 --deeper-by 100 --csv",
     "-n 2 --start-depth 1 --deeper-by 20000 --depth-limit 20000",
