@@ -96,7 +96,9 @@ pub fn Hold.observe(edit self, reading: Reading) {
   claim never panics
 
   @strongest = max(@strongest, -@pressure())
-  @dials = tuning.retune(@dials, :assessment, reading)
+
+  // The other dials stay as they were for the report, so that each second can be compared with it.
+  @dials = tuning.with_range_for(@dials, reading)
   @looks_closed = reading is :clean(found) and not shows_cell(found) and not has_lost_seal(found)
   @readings.push(reading)
   @seen = proof_only(@seen + [reading])

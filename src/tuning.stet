@@ -31,13 +31,8 @@ pub fn retune(dials: Dials, stage: Stage, reading: Reading) -> Dials {
     result.holding == dials.holding
   }
 
-  estimate = match reading {
-    :clean(found) => found
-    :clipped => return Dials { ..dials, range: :wide }
-    :unreadable => return dials
-  }
-
-  var next = Dials { ..dials, range: range_for(estimate, dials.range) }
+  var next = with_range_for(dials, reading)
+  :clean(estimate) = reading else return next
   if stage is :bath { next.offset = zeroed_offset(dials, estimate) }
 
   // More of the wall is wet at depth, so the capacitance is cancelled again once there's a seal.
@@ -45,6 +40,15 @@ pub fn retune(dials: Dials, stage: Stage, reading: Reading) -> Dials {
 
   if stage is :seal and estimate.resistance >= hold_from { next.holding = holding_microvolts }
   next
+}
+
+// Changes only the range, so that the next pulse is as quiet as it can be without clipping.
+pub fn with_range_for(dials: Dials, reading: Reading) -> Dials {
+  match reading {
+    :clean(estimate) => Dials { ..dials, range: range_for(estimate, dials.range) }
+    :clipped => Dials { ..dials, range: :wide }
+    :unreadable => dials
+  }
 }
 
 fn range_for(estimate: Estimate, range: Range) -> Range {
