@@ -104,7 +104,7 @@ pub fn Hold.observe(edit self, reading: Reading) {
   @seen = proof_only(@seen + [reading])
   if @readings.size < pulses_per_second { return }
 
-  @seconds.push(Second { ..second.judge(@readings, @reported_access), suction: @strongest })
+  @seconds.push(second.judge(@readings, @strongest, @reported_access))
   @readings.clear()
   @strongest = 0
 }

@@ -22,23 +22,24 @@ const max_drift_percent = 20
 // This many clean pulses may be beyond each of those two limits.
 const max_odd_pulses = 5
 
-pub fn judge(readings: [Reading], reported_access: Kilohms) -> Second {
-  claim history.describes(result, readings, reported_access)
+// `suction` is the strongest that these pulses had. It has no say in the word.
+pub fn judge(readings: [Reading], suction: Strength, reported_access: Kilohms) -> Second {
+  claim history.describes(result, readings, reported_access) and result.suction == suction
 
   // **No bad second is called usable,** and a few odd pulses never discard a good one.
   claim (result.word is :usable) == history.is_fit_to_use(readings, reported_access)
 
   clean = readings.filter_map(reading => if reading is :clean(found) { found } else { none })
-  if clean.size < min_clean_pulses { return Second { word: :unclear } }
-  if clean.any(pulse => has_lost_seal(pulse)) { return Second { word: :lost } }
-  if not clean.all(pulse => shows_cell(pulse)) { return Second { word: :closed } }
+  if clean.size < min_clean_pulses { return Second { word: :unclear, suction } }
+  if clean.any(pulse => has_lost_seal(pulse)) { return Second { word: :lost, suction } }
+  if not clean.all(pulse => shows_cell(pulse)) { return Second { word: :closed, suction } }
 
   accesses = clean.map(pulse => pulse.membrane?.access else panic("each shows the cell"))
   leaks = clean.count(pulse => pulse.holding_current.abs() > max_holding_picoamps)
   drifts = accesses.count(access => has_drifted(access, reported_access))
   access = median(accesses)
-  if leaks > max_odd_pulses { return Second { word: :leaky, access } }
-  Second { word: if drifts > max_odd_pulses { :drifted } else { :usable }, access }
+  if leaks > max_odd_pulses { return Second { word: :leaky, access, suction } }
+  Second { word: if drifts > max_odd_pulses { :drifted } else { :usable }, access, suction }
 }
 
 fn has_drifted(access: Kilohms, reported_access: Kilohms) -> Bool {

@@ -5,7 +5,7 @@ fn judged(runs: [(Int, Reading)]) -> Second {
   var readings = List<Reading>()
   for (count, reading) in runs { readings += List.filled(count, reading) }
   readings.grow_to(25, open_cell(15_000))
-  judge(readings, 15_000)
+  judge(readings, suction: 0, reported_access: 15_000)
 }
 
 fn word_for(count: Int, reading: Reading) -> Word { judged([(count, reading)]).word }
