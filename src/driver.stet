@@ -3,20 +3,10 @@ import ./amplifier { Amplifier, Dials }
 import ./attempt { Attempt, Outcome, Plan }
 import ./history
 import ./hold { Hold }
-import ./reading { Reading }
+import ./pulse { Pulse, Setup }
+import ./reading
 import ./rig { Positioner, Valve, parked_depth }
-import ./stages { Stage }
-import ./units { Micrometers, Millibars }
-
-// One test pulse, and the state of the rig as it was made. They're numbered from 1.
-pub data Pulse {
-  number: Int,
-  stage: Stage?,  // none in a hold, which comes after the last stage
-  depth: Micrometers,
-  pressure: Millibars,
-  dials: Dials,
-  reading: Reading,
-}
+import ./units { Micrometers }
 
 // There's a hold if the plan has one and the cell was patched.
 pub data Ending { outcome: Outcome, hold: Hold? }
@@ -138,8 +128,13 @@ fn make_pulse(attempt: Attempt, number: Int) -> Pulse {
   claim last reading.read(_, _) returned found and result.reading == found
 
   // What's watched and logged is what was done.
-  claim result.number == number and result.stage == attempt.stage and result.depth == attempt.depth
-  claim result.pressure == attempt.pressure() and result.dials == attempt.dials
+  claim result.number == number
+    and result.setup == Setup {
+      phase: :attempt(attempt.stage),
+      depth: attempt.depth,
+      pressure: attempt.pressure(),
+      dials: attempt.dials,
+    }
 
   pressure = attempt.pressure()
   Valve.set_pressure(pressure)
@@ -147,10 +142,12 @@ fn make_pulse(attempt: Attempt, number: Int) -> Pulse {
   sweep = Amplifier.test_pulse(attempt.dials)
   Pulse {
     number,
-    stage: attempt.stage,
-    depth: attempt.depth,
-    pressure,
-    dials: attempt.dials,
+    setup: Setup {
+      phase: :attempt(attempt.stage),
+      depth: attempt.depth,
+      pressure,
+      dials: attempt.dials,
+    },
     reading: reading.read(sweep, attempt.dials.range),
   }
 }
@@ -208,18 +205,15 @@ fn make_hold_pulse(hold: Hold, depth: Micrometers, number: Int) -> Pulse {
 
   claim Amplifier.test_pulse.calls.size == 1
   claim last reading.read(_, _) returned found and result.reading == found
-  claim result.number == number and result.stage is none and result.depth == depth
-  claim result.pressure == hold.pressure() and result.dials == hold.dials
+  claim result.number == number
+    and result.setup == Setup { phase: :hold, depth, pressure: hold.pressure(), dials: hold.dials }
 
   pressure = hold.pressure()
   Valve.set_pressure(pressure)
   sweep = Amplifier.test_pulse(hold.dials)
   Pulse {
     number,
-    stage: none,
-    depth,
-    pressure,
-    dials: hold.dials,
+    setup: Setup { phase: :hold, depth, pressure, dials: hold.dials },
     reading: reading.read(sweep, hold.dials.range),
   }
 }

@@ -6,6 +6,7 @@ import ./simulator/bench { Bench }
 import ./simulator/preparation { Preparation, Trouble }
 import ./stages { Reason }
 import ./truth
+import ./units { Millibars }
 
 const plan = Plan { site: Site { x: 50, y: 0 }, start_depth: 50, depth_limit: 600 }
 
@@ -173,8 +174,11 @@ test "a hold follows a patched cell's last pulse, and changes nothing before it"
   expect held.pulses[..count] == unheld.pulses
   expect held.pulses.size == count + if is_patched { 50 } else { 0 }
   for at, pulse in held.pulses[count..] {
-    expect pulse.number == count + at + 1 and pulse.stage is none and pulse.depth == last.depth
-    expect pulse.dials == Dials { ..last.dials, range: pulse.dials.range, holding: -70_000 }
+    expect pulse.number == count + at + 1
+      and pulse.setup.phase is :hold
+      and pulse.setup.depth == last.setup.depth
+    expect pulse.setup.dials
+      == Dials { ..last.setup.dials, range: pulse.setup.dials.range, holding: -70_000 }
   }
 }
 
@@ -192,8 +196,8 @@ test "a hold's seconds tell what really happened to the cell" (seed: u16) {
       // It needs the burst that first opened it, and the second of that burst is still closed.
       closed = stretches[1]
       strongest = closed[closed.size - 1].suction
-      opening = watched.pulses.filter(pulse => pulse.stage is :opening)
-      expect opening.map(pulse => pulse.pressure).min() == -strongest
+      opening = watched.pulses.filter(pulse => pulse.setup.phase is :attempt(:opening))
+      expect opening.map(pulse => pulse.setup.pressure).min() == -strongest
       size = 3 + (strongest - 100) / 20
       expect found == [(:usable, 18), (:closed, size), (:usable, 18 - size)]
     }

@@ -3,8 +3,9 @@
 import random
 import ./amplifier { Amplifier, Dials, Sweep, sweep_samples }
 import ./attempt { Outcome, Plan }
-import ./driver { Pulse }
+import ./driver
 import ./hold { Hold, Length }
+import ./pulse { Pulse }
 import ./rig { Positioner, Site, Valve }
 import ./second { Word }
 import ./simulator/circuit { Circuit, Spark }
@@ -103,36 +104,37 @@ type Percent = Int where 0 <= it <= 100
 
 // Rehearses the attempt to find the pulse that's this far through the stage, and strikes there.
 fn strike(seed: Int, mishap: Mishap, stage: Stage, percent: Percent) -> Run {
-  in_stage = run_with(seed, none, 0).pulses.filter(pulse => pulse.stage == stage)
+  in_stage = run_with(seed, none, 0).pulses.filter(pulse => pulse.setup.phase == :attempt(stage))
   run_with(seed, mishap, in_stage[(in_stage.size - 1) * percent / 100].number - 1)
 }
 
 // The first pulse's pressure was chosen before the mishap could be seen.
-fn Run.stops_sucking(self) -> Bool { @pulses[1..].all(pulse => pulse.pressure >= 0) }
+fn Run.stops_sucking(self) -> Bool { @pulses[1..].all(pulse => pulse.setup.pressure >= 0) }
 
 // A change that's too large for the narrow range costs one clipped pulse before it's seen.
 fn Run.expect_abandoned_in_a_second(self, reason: Reason) {
   expect @outcome == :abandoned(reason)
   expect @pulses.size == 25 + Int(@pulses[0].reading is :clipped)
-  expect @stops_sucking() and @pulses.all(pulse => pulse.depth == @pulses[0].depth)
+  expect @stops_sucking() and @pulses.all(pulse => pulse.setup.depth == @pulses[0].setup.depth)
 }
 
 test "debris that passes for contact and then comes off gets no suction" {
   run = strike(1, :loose_debris, :hunt, 0)
-  expect run.pulses.any(pulse => pulse.stage is :seal) and not run.preparation.is_touching_cell()
-  expect run.pulses.count(pulse => pulse.pressure < 0) == 0
+  expect run.pulses.any(pulse => pulse.setup.phase is :attempt(:seal))
+    and not run.preparation.is_touching_cell()
+  expect run.pulses.count(pulse => pulse.setup.pressure < 0) == 0
   expect run.outcome == :abandoned(:no_seal)
 }
 
 // README.md gives this as a limit.
 test "debris that stays on the tip passes for contact, but never for a seal" {
   run = strike(1, :stuck_debris, :hunt, 0)
-  expect run.pulses.any(pulse => pulse.pressure < 0) and run.outcome == :abandoned(:no_seal)
+  expect run.pulses.any(pulse => pulse.setup.pressure < 0) and run.outcome == :abandoned(:no_seal)
 }
 
 test "suction doesn't begin on a tip that lost its cell, or broke, just after contact" {
   run = strike(1, each(:cell_falls_off, Mishap.tip_breaks), :seal, 0)
-  expect run.pulses.count(pulse => pulse.pressure < 0) == 0
+  expect run.pulses.count(pulse => pulse.setup.pressure < 0) == 0
 }
 
 test "a cell that falls off while it's being sealed is abandoned" (seed: u16, percent: Percent) {
@@ -154,7 +156,7 @@ test "a cell that opens by itself behind a gigaseal is kept, and gets no burst" 
   run = strike(seed, :cell_opens, :cancel, percent)
   :patched(report) = run.outcome else panic("the attempt ended with {run.outcome}")
   truth.expect_true_numbers(report, run.preparation)
-  expect run.pulses.all(pulse => pulse.pressure == 0)
+  expect run.pulses.all(pulse => pulse.setup.pressure == 0)
 }
 
 test "a cell that opens by itself during the bursts gets no more of them" {
@@ -201,9 +203,10 @@ test "readings that never settle end any stage, once its patience runs out" {
     (:assessment, 30, :unsteady),
   )
   run = strike(1, :flicker, stage, 0)
-  expect run.outcome == :abandoned(reason) and run.pulses.all(pulse => pulse.stage == stage)
-  last_depth = run.pulses[run.pulses.size - 1].depth
-  expect run.pulses.count(pulse => pulse.depth == last_depth) == seconds * 25
+  expect run.outcome == :abandoned(reason)
+    and run.pulses.all(pulse => pulse.setup.phase == :attempt(stage))
+  last_depth = run.pulses[run.pulses.size - 1].setup.depth
+  expect run.pulses.count(pulse => pulse.setup.depth == last_depth) == seconds * 25
 }
 
 test "whatever befalls a held cell, its report stands and the pipette comes out" {
@@ -225,5 +228,5 @@ test "whatever befalls a held cell, its report stands and the pipette comes out"
   expect held.seconds.map(judged => judged.word)
     == List.filled(2, Word.usable) + List.filled(seconds - 2, word)
   expect run.pulses.size == 25 * (seconds - 2)
-  expect run.pulses.map(pulse => pulse.pressure).min() == -strongest
+  expect run.pulses.map(pulse => pulse.setup.pressure).min() == -strongest
 }

@@ -1,13 +1,18 @@
 // Writes test pulses as CSV, for plotting. A pulse that wasn't clean has no numbers of its own.
 import ./amplifier { pulses_per_second }
-import ./driver { Pulse }
+import ./pulse { Pulse }
 
 pub const header: Str = "attempt,ms,stage,depth_um,pressure_mbar,holding_uv,range,pulse,resistance_kohm,uncancelled_ff,access_kohm,cell_ff"
 
 pub fn row(attempt_number: Int, pulse: Pulse) -> Text {
   milliseconds = pulse.number * 1000 / pulses_per_second
-  stage = pulse.stage?.name else "hold"
-  state = "{stage},{pulse.depth},{pulse.pressure},{pulse.dials.holding},{pulse.dials.range}"
+  setup = pulse.setup
+  stage = match setup.phase {
+    :attempt(current) => current.name
+    :hold => "hold"
+  }
+
+  state = "{stage},{setup.depth},{setup.pressure},{setup.dials.holding},{setup.dials.range}"
   found = match pulse.reading {
     :clean(estimate) => {
       cell = estimate.membrane.map(membrane => "{membrane.access},{membrane.capacitance}") else ","

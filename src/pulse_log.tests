@@ -1,9 +1,11 @@
+import ./pulse { Setup }
 import ./reading { Reading }
 import ./samples { clean, healthy_cell }
 
 fn row_with(reading: Reading) -> Text {
   dials = amplifier.Dials { range: :narrow, holding: -70_000 }
-  row(2, Pulse { number: 26, stage: :opening, depth: 140, pressure: -100, dials, reading })
+  setup = Setup { phase: :attempt(:opening), depth: 140, pressure: -100, dials }
+  row(2, Pulse { number: 26, setup, reading })
 }
 
 test row_with {
@@ -15,7 +17,8 @@ test row_with {
 
 test "a hold's pulses have a stage of their own" {
   dials = amplifier.Dials { holding: -70_000 }
-  pulse = Pulse { number: 900, stage: none, depth: 140, pressure: 0, dials, reading: :clipped }
+  setup = Setup { phase: :hold, depth: 140, pressure: 0, dials }
+  pulse = Pulse { number: 900, setup, reading: :clipped }
   expect row(1, pulse) == "1,36000,hold,140,0,-70000,wide,clipped,,,,"
 }
 

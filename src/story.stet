@@ -1,8 +1,8 @@
 // Words an attempt for the person who's watching.
 import ./amplifier { pulses_per_second }
 import ./attempt { Attempt, Outcome, Plan }
-import ./driver { Pulse }
 import ./hold { Hold }
+import ./pulse { Pulse }
 import ./quality { Report }
 import ./second { Second }
 import ./tuning
@@ -25,7 +25,7 @@ pub fn Narrator.new() -> Narrator { Narrator {} }
 // Returns a line if this pulse brought news. A hold's pulses are no part of the story or its
 // counts.
 pub fn Narrator.line_for(edit self, pulse: Pulse, attempt: Attempt) -> Text? {
-  stage = try pulse.stage
+  :attempt(stage) = pulse.setup.phase else return none
   @pulses += 1
   @clipped += Int(pulse.reading is :clipped)
   @unreadable += Int(pulse.reading is :unreadable)
