@@ -2,6 +2,7 @@
 import ./amplifier { Dials, pulses_per_second }
 import ./history { Observation, has_baseline, is_evidence, is_median, is_run, pulses_to_pass }
 import ./hold
+import ./pulse { Setup }
 import ./quality { Report }
 import ./reading { Estimate, Reading }
 import ./rig { Depth, Site, parked_depth }
@@ -143,7 +144,14 @@ pub fn Attempt.pressure(self) -> Millibars {
   }
 }
 
-// Takes the reading of a pulse that was made with this attempt's depth, pressure and dials.
+pub fn Attempt.next_setup(self) -> Setup {
+  claim result.phase == :attempt(@stage) and result.depth == @depth
+  claim result.pressure == @pressure() and result.dials == @dials
+
+  Setup { phase: :attempt(@stage), depth: @depth, pressure: @pressure(), dials: @dials }
+}
+
+// Takes the reading of a pulse that was made with `next_setup`.
 pub fn Attempt.observe(edit self, reading: Reading) {
   require @outcome is none
   proved require @seen.size < Attempt.new(@plan).most_pulses_left()

@@ -2,12 +2,13 @@
 // should do next. It has no depth to ask for.
 import ./amplifier { Dials, pulses_per_second }
 import ./history
+import ./pulse { Setup }
 import ./reading { Reading }
 import ./second { Second, Word }
 import ./stages { has_lost_seal, shows_cell }
 import ./suction { Strength }
 import ./tuning
-import ./units { Kilohms, Millibars }
+import ./units { Kilohms, Micrometers, Millibars }
 
 pub type Length = Int where 1 <= it <= 3600
 
@@ -85,7 +86,15 @@ pub fn Hold.pressure(self) -> Millibars {
   -suction.burst_strength(bursting_seconds * pulses_per_second + @readings.size)
 }
 
-// Takes the reading of a pulse that was made with this hold's pressure and dials.
+// `depth` is where the attempt left the pipette.
+pub fn Hold.next_setup(self, depth: Micrometers) -> Setup {
+  claim result.phase is :hold and result.depth == depth
+  claim result.pressure == @pressure() and result.dials == @dials
+
+  Setup { phase: :hold, depth, pressure: @pressure(), dials: @dials }
+}
+
+// Takes the reading of a pulse that was made with `next_setup`.
 pub fn Hold.observe(edit self, reading: Reading) {
   require not @is_over()
 
