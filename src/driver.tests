@@ -1,12 +1,12 @@
 // These tests run whole attempts on the simulated rig, and check them against what it really held.
 import ./amplifier { Dials, Sweep }
-import ./quality { Report }
 import ./rig { Site }
 import ./simulator/bench { Bench }
 import ./simulator/preparation { Preparation, Trouble }
 import ./stages { Reason }
 import ./truth
 import ./units { Millibars }
+import ./whole_run { Inspection, Run }
 
 const plan = Plan { site: Site { x: 50, y: 0 }, start_depth: 50, depth_limit: 600 }
 
@@ -47,48 +47,42 @@ Witness is Amplifier {
   }
 }
 
-fn run_on(take bench: Bench, chosen: Plan = plan) -> (Outcome, Bench) {
-  var witness = Witness { bench, depth_limit: chosen.depth_limit }
-  outcome = with Positioner, Valve, Amplifier = edit witness {
-    run(chosen, (_, _) => {}).outcome
-  }
+Witness is Inspection {
+  fn preparation(self) -> Preparation { @bench.preparation }
 
-  (outcome, witness.bench)
+  fn is_withdrawn(self) -> Bool { @bench.depth < 0 and @bench.pressure == 0 }
+}
+
+// Returns the witness too, for a test that needs what only it saw.
+fn witnessed(take bench: Bench, chosen: Plan = plan) -> (Run, Witness) {
+  var witness = Witness { bench, depth_limit: chosen.depth_limit }
+  run = with Positioner, Valve, Amplifier, Inspection = edit witness { whole_run.record(chosen) }
+  expect witness.bench.site == chosen.site
+  (run, witness)
+}
+
+fn run_of(seed: Int, trouble: Trouble, chosen: Plan = plan) -> Run {
+  witnessed(Bench.new(seed, 1, trouble), chosen).0
 }
 
 test "a cell is patched, and the report has its true numbers" (seed: u16) {
-  trouble = [:ideal, :debris, Trouble.sparks][seed % 3]
-  (outcome, bench) = run_on(Bench.new(seed, 1, trouble))
-  :patched(report) = outcome else panic("the attempt ended with {outcome}")
-  truth.expect_true_numbers(report, bench.preparation)
-  expect bench.site == plan.site and bench.depth < 0 and bench.pressure == 0
+  run = run_of(seed, [:ideal, :debris, Trouble.sparks][seed % 3])
+  truth.expect_true_numbers(run.report(), run.preparation)
 }
 
 test "a report's seal is what the simulated seal was in the last second before it opened" (
   seed: u16,
 ) {
-  bench = Bench.new(seed, 1, [:ideal, :debris, Trouble.sparks][seed % 3])
-  var witness = Witness { bench, depth_limit: plan.depth_limit }, unopened = List<Int>()
-  outcome = with Positioner, Valve, Amplifier = edit witness {
-    run(plan, (pulse, _) => if pulse.reading is :clean(found) and found.membrane is none {
-      unopened.push(pulse.number)
-    }).outcome
-  }
-
-  :patched(report) = outcome else panic("the attempt ended with {outcome}")
+  (run, witness) = witnessed(Bench.new(seed, 1, [:ideal, :debris, Trouble.sparks][seed % 3]))
+  unopened = run.pulses.filter(pulse => pulse.reading is :clean(found) and found.membrane is none)
 
   // A simulated seal only grows, so its median is at the middle one of the last 25 pulses.
   middle = unopened[unopened.size - 13]
-  expect truth.is_within(7.0, report.seal, witness.leaks[middle - 1] * 1.0e6)
+  expect truth.is_within(7.0, run.report().seal, witness.leaks[middle.number - 1] * 1.0e6)
 }
 
-// Returns what the command reports for this seed, at its default depths, and the simulated truth.
-fn reported(seed: Int, trouble: Trouble) -> (Report, Preparation) {
-  defaults = Plan { ..plan, start_depth: 100, depth_limit: 300 }
-  (outcome, bench) = run_on(Bench.new(seed, 1, trouble), defaults)
-  :patched(report) = outcome else panic("the attempt ended with {outcome}")
-  (report, bench.preparation)
-}
+// With these depths, a seed gives what it does in the command.
+const default_plan = Plan { ..plan, start_depth: 100, depth_limit: 300 }
 
 fn percent_above(found: Int, actual: F64) -> Text {
   (100.0 * (F64(found) / actual - 1.0)).to_fixed(1)
@@ -96,19 +90,20 @@ fn percent_above(found: Int, actual: F64) -> Text {
 
 // README.md gives these two. Ordinary attempts are held to the tighter figures in truth.tests.
 test "the worst capacitance that has been seen is 7.4% high" {
-  (report, actual) = reported(42_354_174, :leaky_cell)
-  expect actual.cell.capacitance.to_fixed(2) == "25.41"
-  expect percent_above(report.membrane.capacitance, actual.cell.capacitance * 1000.0) == "7.4"
+  run = run_of(42_354_174, :leaky_cell, default_plan)
+  actual = run.preparation.cell.capacitance
+  expect actual.to_fixed(2) == "25.41"
+  expect percent_above(run.report().membrane.capacitance, actual * 1000.0) == "7.4"
 }
 
 test "the worst seal that has been seen is 8.6% high" {
-  (report, actual) = reported(17_864_200, :ideal)
-  leak = actual.seal + actual.pipette
-  expect leak.to_fixed(2) == "4.93" and percent_above(report.seal, leak * 1.0e6) == "8.6"
+  run = run_of(17_864_200, :ideal, default_plan)
+  leak = run.preparation.seal + run.preparation.pipette
+  expect leak.to_fixed(2) == "4.93" and percent_above(run.report().seal, leak * 1.0e6) == "8.6"
 }
 
 test "steady debris doesn't use up a stage's patience" {
-  expect run_on(Bench.new(each(614, 1484, 1500), 1, :debris)).0 is :patched(_)
+  expect run_of(each(614, 1484, 1500), :debris).outcome is :patched(_)
 }
 
 test "each trouble is abandoned for its own reason" {
@@ -122,52 +117,35 @@ test "each trouble is abandoned for its own reason" {
     (:fragile_seal, :seal_lost),
     (:static_storm, :clipping),
   )
-  (outcome, bench) = run_on(Bench.new(1, 1, trouble))
-  expect outcome == :abandoned(reason)
-  expect bench.depth < 0 and bench.pressure == 0
+  expect run_of(1, trouble).outcome == :abandoned(reason)
 }
 
-test "a leaky cell is graded poor" {
-  expect run_on(Bench.new(1, 1, :leaky_cell)).0 is :patched(report) and report.grade() is :poor
-}
+test "a leaky cell is graded poor" { expect run_of(1, :leaky_cell).report().grade() is :poor }
 
 test "a depth limit at or just past the start is kept" {
   (start_depth, depth_limit) = each((0, 0), (0, 1), (7, 7), (50, 51))
-  (outcome, _) = run_on(Bench.new(1, 1, :ideal), Plan { ..plan, start_depth, depth_limit })
-  expect outcome == :abandoned(:no_cell)
+  run = run_of(1, :ideal, Plan { ..plan, start_depth, depth_limit })
+  expect run.outcome == :abandoned(:no_cell)
 }
 
 test "a cell at the far end of the positioner's travel is patched" {
   deepest = Plan { ..plan, start_depth: 19_700, depth_limit: 20_000 }
-  expect run_on(Bench.new(1, 1, :ideal), deepest).0 is :patched(_)
+  expect run_of(1, :ideal, deepest).outcome is :patched(_)
 }
 
 test "a pipette that was left in the tissue is withdrawn before it moves across" {
   var bench = Bench.new(1, 1, :broken_tip)
   bench.move_to_depth(200)
-  expect run_on(bench).1.site == plan.site
-}
-
-data Watched { ending: Ending, pulses: List<Pulse>, bench: Bench }
-
-fn run_holding(seed: Int, trouble: Trouble, length: hold.Length?) -> Watched {
-  var witness = Witness { bench: Bench.new(seed, 1, trouble), depth_limit: plan.depth_limit }
-  var pulses = List<Pulse>()
-  ending = with Positioner, Valve, Amplifier = edit witness {
-    run(Plan { ..plan, hold: length }, (pulse, _) => pulses.push(pulse))
-  }
-
-  expect witness.bench.depth < 0 and witness.bench.pressure == 0
-  Watched { ending, pulses, bench: witness.bench }
+  expect witnessed(bench).1.bench.site == plan.site
 }
 
 test "a hold follows a patched cell's last pulse, and changes nothing before it" {
   trouble = each(Trouble.all)
-  unheld = run_holding(1, trouble, none)
-  held = run_holding(1, trouble, 2)
-  is_patched = unheld.ending.outcome is :patched(_)
-  expect unheld.ending.hold is none and (held.ending.hold is not none) == is_patched
-  expect held.ending.outcome == unheld.ending.outcome
+  unheld = run_of(1, trouble)
+  held = run_of(1, trouble, Plan { ..plan, hold: 2 })
+  is_patched = unheld.outcome is :patched(_)
+  expect unheld.hold is none and (held.hold is not none) == is_patched
+  expect held.outcome == unheld.outcome
 
   count = unheld.pulses.size
   last = unheld.pulses[count - 1]
@@ -184,19 +162,19 @@ test "a hold follows a patched cell's last pulse, and changes nothing before it"
 
 test "a hold's seconds tell what really happened to the cell" (seed: u16) {
   trouble = [:ideal, :resealing_cell, :drifting_cell, Trouble.dying_cell][seed % 4]
-  watched = run_holding(seed, trouble, 36)
-  hold = watched.ending.hold else panic("the attempt ended with {watched.ending.outcome}")
+  run = run_of(seed, trouble, Plan { ..plan, hold: 36 })
+  hold = run.held()
   stretches = hold.seconds.chunks_by(judged => judged.word)
 
   // The cell has been open for about 1.4 s when its hold starts.
   found = stretches.map(stretch => (stretch[0].word, stretch.size))
-  true_access = watched.bench.preparation.cell.access * 1.0e6
+  true_access = run.preparation.cell.access * 1.0e6
   match trouble {
     :resealing_cell => {
       // It needs the burst that first opened it, and the second of that burst is still closed.
       closed = stretches[1]
       strongest = closed[closed.size - 1].suction
-      opening = watched.pulses.filter(pulse => pulse.setup.phase is :attempt(:opening))
+      opening = run.pulses.filter(pulse => pulse.setup.phase is :attempt(:opening))
       expect opening.map(pulse => pulse.setup.pressure).min() == -strongest
       size = 3 + (strongest - 100) / 20
       expect found == [(:usable, 18), (:closed, size), (:usable, 18 - size)]

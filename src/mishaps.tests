@@ -2,10 +2,8 @@
 // pulse. That reaches the endings that none of the simulator's own troubles leads to.
 import random
 import ./amplifier { Amplifier, Dials, Sweep, sweep_samples }
-import ./attempt { Outcome, Plan }
-import ./driver
-import ./hold { Hold, Length }
-import ./pulse { Pulse }
+import ./attempt { Plan }
+import ./hold { Length }
 import ./rig { Positioner, Site, Valve }
 import ./second { Word }
 import ./simulator/circuit { Circuit, Spark }
@@ -13,6 +11,7 @@ import ./simulator/preparation { Preparation }
 import ./stages { Reason, Stage }
 import ./truth
 import ./units { Micrometers, Millibars }
+import ./whole_run { Inspection, Run }
 
 const plan = Plan { site: Site { x: 0, y: 0 }, start_depth: 50, depth_limit: 2000 }
 
@@ -83,21 +82,22 @@ FaultyRig is Amplifier {
   }
 }
 
-// `pulses` are those from the mishap on.
-data Run { outcome: Outcome, hold: Hold?, pulses: List<Pulse>, preparation: Preparation }
+FaultyRig is Inspection {
+  fn preparation(self) -> Preparation { @preparation }
 
+  fn is_withdrawn(self) -> Bool { @depth < 0 and @pressure == 0 }
+}
+
+// The run keeps only the pulses from the mishap on.
 fn run_with(seed: Int, mishap: Mishap?, sound_pulses: Int, hold: Length? = none) -> Run {
-  var rng = random.new(seed), pulses = List<Pulse>()
+  var rng = random.new(seed)
   preparation = Preparation.new(:ideal, edit rng)
   var faulty = FaultyRig { preparation, rng, mishap, sound_pulses }
-  ending = with Positioner, Valve, Amplifier = edit faulty {
-    driver.run(Plan { ..plan, hold }, (pulse, _) => {
-      if pulse.number > sound_pulses { pulses.push(pulse) }
-    })
+  run = with Positioner, Valve, Amplifier, Inspection = edit faulty {
+    whole_run.record(Plan { ..plan, hold })
   }
 
-  expect faulty.depth < 0 and faulty.pressure == 0
-  Run { outcome: ending.outcome, hold: ending.hold, pulses, preparation: faulty.preparation }
+  Run { ..run, pulses: run.pulses.filter(pulse => pulse.number > sound_pulses) }
 }
 
 type Percent = Int where 0 <= it <= 100
@@ -154,15 +154,13 @@ test "a cell that opens by itself behind a gigaseal is kept, and gets no burst" 
   percent: Percent,
 ) {
   run = strike(seed, :cell_opens, :cancel, percent)
-  :patched(report) = run.outcome else panic("the attempt ended with {run.outcome}")
-  truth.expect_true_numbers(report, run.preparation)
+  truth.expect_true_numbers(run.report(), run.preparation)
   expect run.pulses.all(pulse => pulse.setup.pressure == 0)
 }
 
 test "a cell that opens by itself during the bursts gets no more of them" {
   run = strike(each(1, 2), :cell_opens, :opening, each(0, 5, 50))
-  :patched(report) = run.outcome else panic("the attempt ended with {run.outcome}")
-  truth.expect_true_numbers(report, run.preparation)
+  truth.expect_true_numbers(run.report(), run.preparation)
   expect run.stops_sucking()
 }
 
@@ -223,9 +221,8 @@ test "whatever befalls a held cell, its report stands and the pipette comes out"
   // It strikes two seconds into the hold.
   unheld = run_with(1, none, 0)
   run = run_with(1, mishap, unheld.pulses.size + 50, hold: 30)
-  held = run.hold else panic("the attempt ended with {run.outcome}")
   expect run.outcome == unheld.outcome
-  expect held.seconds.map(judged => judged.word)
+  expect run.held().seconds.map(judged => judged.word)
     == List.filled(2, Word.usable) + List.filled(seconds - 2, word)
   expect run.pulses.size == 25 * (seconds - 2)
   expect run.pulses.map(pulse => pulse.setup.pressure).min() == -strongest
