@@ -2,6 +2,7 @@
 import random
 import ./amplifier { Dials }
 import ./simulator/circuit { Cell, Circuit, Spark }
+import ./truth { is_within }
 
 fn reading_of(circuit: Circuit, dials: Dials, seed: Int, spark: Spark? = none) -> Reading {
   var rng = random.new(seed)
@@ -13,10 +14,6 @@ fn estimate_of(circuit: Circuit, dials: Dials, seed: Int) -> Estimate {
   estimate
 }
 
-fn is_within(percent: Int, found: Int, truth: Int) -> Bool {
-  (found - truth).abs() * 100 <= truth * percent
-}
-
 type PipetteResistance = Int where 1000 <= it <= 20_000
 type PipetteCapacitance = Int where 0 <= it <= 12_000
 type AccessMegohms = Int where 8 <= it <= 45
@@ -26,16 +23,16 @@ type CellPicofarads = Int where 20 <= it <= 100
 test "a pipette in the bath" (resistance: PipetteResistance, wall: PipetteCapacitance, seed: u16) {
   circuit = Circuit { leak: F64(resistance) / 1.0e6, pipette_capacitance: F64(wall) / 1000.0 }
   found = estimate_of(circuit, Dials { compensation: 2000 }, seed)
-  expect is_within(1, found.resistance, resistance) and found.membrane is none
+  expect is_within(1.0, found.resistance, F64(resistance)) and found.membrane is none
   expect (found.uncancelled - (wall - 2000)).abs() < 200
 }
 
 test "a gigaseal" (seed: u16) {
   circuit = Circuit { leak: 2.0, pipette_capacitance: 6.5 }
   found = estimate_of(circuit, Dials { range: :narrow, holding: -70_000, compensation: 6000 }, seed)
-  expect is_within(12, found.resistance, 2_000_000) and found.membrane is none
+  expect is_within(12.0, found.resistance, 2.0e6) and found.membrane is none
   expect (found.uncancelled - 500).abs() < 50 and (found.holding_current + 35).abs() <= 1
-  expect is_within(30, found.noise_femtoamps, 1500)
+  expect is_within(30.0, found.noise_femtoamps, 1500.0)
 }
 
 test "a seal too tight to measure reads as a very high one" (seed: u16) {
@@ -65,9 +62,9 @@ test "an open cell's numbers don't depend on the pipette's capacitance" (
   circuit = Circuit { leak: 1.0e6, pipette_capacitance: F64(wall) / 1000.0, cell, noise: 0.1 }
   found = estimate_of(circuit, Dials { holding: -70_000 }, seed)
   membrane = found.membrane else panic("the cell was missed")
-  expect is_within(2, membrane.access, access * 1000)
-  expect is_within(2, membrane.input, input * 1000)
-  expect is_within(2, membrane.capacitance, capacitance * 1000)
+  expect is_within(2.0, membrane.access, F64(access * 1000))
+  expect is_within(2.0, membrane.input, F64(input * 1000))
+  expect is_within(2.0, membrane.capacitance, F64(capacitance * 1000))
   expect (found.uncancelled - wall).abs() < 50
 }
 

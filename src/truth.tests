@@ -1,4 +1,4 @@
-// Compares a report with the simulated cell that it's about.
+// Compares what was measured with the simulated truth.
 import ./quality { Report }
 import ./simulator/preparation { Preparation }
 import ./units
