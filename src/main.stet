@@ -5,11 +5,11 @@ import unix { Stderr }
 import ./amplifier { Amplifier }
 import ./attempt { Plan }
 import ./driver { Ending }
-import ./hold
+import ./options { Count, Options }
+import ./plans { plan_for }
 import ./pulse_log
-import ./rig { Depth, Positioner, Site, Valve }
+import ./rig { Positioner, Valve }
 import ./simulator/bench { Bench }
-import ./simulator/preparation { Trouble }
 import ./stopwatch { Stopwatch }
 import ./story { Narrator }
 
@@ -31,55 +31,6 @@ claim before driver.run(plan, _) {
 // **The user's depth limit,** at the simulated positioner itself.
 claim before Bench.move_to_depth(_, depth) {
   any cli.read<Options>(_, _, _, _, _) returned options { depth <= options.depth_limit }
-}
-
-// Patches simulated cells, with a new pipette and a new site for each attempt.
-data Options {
-  attempts: Count = 1,       // how many attempts to make
-  seed: Int = 1,             // the same seed gives the same tissue and the same noise
-  start_depth: Depth = 100,  // where the hunt for a cell starts, in µm below the surface
-  deeper_by: Depth = 0,      // start each attempt's hunt this many µm deeper than the last one's
-  depth_limit: Depth = 300,  // the deepest that the pipette may go, in µm
-  trouble: Trouble?,         // what's wrong in every attempt, instead of leaving that to chance
-  hold: hold.Length?,        // hold each patched cell this long, and say which seconds are usable
-  csv: Bool,                 // print every test pulse as CSV, and the story on standard error
-  timing: Bool,              // say on standard error how long the pulses took to fit
-}
-  where start_depth <= depth_limit, "--start-depth is beyond --depth-limit",
-    // There may be so many attempts that the last one's depth doesn't fit in an Int.
-    start_depth + i128(attempts - 1) * deeper_by <= depth_limit,
-    "--deeper-by would start the last attempt beyond --depth-limit"
-
-Options is cli.Cli {
-  attempts as "-n --attempts N",
-  start_depth as "--start-depth MICRONS",
-  deeper_by as "--deeper-by MICRONS",
-  depth_limit as "--depth-limit MICRONS",
-  trouble as "--trouble",
-  hold as "--hold SECONDS"
-}
-
-type Count = Int where it >= 1
-
-const site_spacing = 50
-const sites_per_row = 20
-
-fn plan_for(attempt_number: Count, options: Options) -> Plan {
-  proved require attempt_number <= options.attempts
-
-  // A run that was accepted never stops partway at a start that's too deep.
-  claim never panics
-
-  position = (attempt_number - 1) % (sites_per_row * sites_per_row)
-  Plan {
-    site: Site {
-      x: position % sites_per_row * site_spacing,
-      y: position / sites_per_row * site_spacing,
-    },
-    start_depth: options.start_depth + (attempt_number - 1) * options.deeper_by,
-    depth_limit: options.depth_limit,
-    hold: options.hold,
-  }
 }
 
 // Standard output and standard error. A write that fails is remembered, and the run goes on.

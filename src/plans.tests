@@ -1,5 +1,3 @@
-// The tests of what the command prints are in command/.
-
 test "the sites start again after 400 attempts, but the depths don't" {
   plain = Options { trouble: none, hold: none, csv: false, timing: false }
   level = Options { ..plain, attempts: 1_000_022, start_depth: 8, depth_limit: 10 }
