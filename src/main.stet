@@ -6,8 +6,8 @@ import ./amplifier { Amplifier }
 import ./attempt { Plan }
 import ./driver { Ending }
 import ./options { Count, Options }
+import ./output { Output }
 import ./plans { plan_for }
-import ./pulse_log
 import ./rig { Positioner, Valve }
 import ./simulator/bench { Bench }
 import ./stopwatch { Stopwatch }
@@ -33,26 +33,6 @@ claim before Bench.move_to_depth(_, depth) {
   any cli.read<Options>(_, _, _, _, _) returned options { depth <= options.depth_limit }
 }
 
-// Standard output and standard error. A write that fails is remembered, and the run goes on.
-type Output { is_whole: Bool = true }
-
-fn Output.print_error(edit self, text: Str) {
-  if Stderr.write("{text}\n") is :failed(_) { @is_whole = false }
-}
-
-fn Output.tell(edit self, text: Str, options: Options) {
-  claim @is_whole == (old @is_whole and every Stderr.write(_) returned answer { answer is :done })
-
-  if options.csv { @print_error(text) } else { Console.print(text) }
-}
-
-// The runtime checks standard output too, but only if main returns 0.
-fn Output.finish(edit self) {
-  if Stdout.flush() is :done { return }
-  @is_whole = false
-  @print_error("The program couldn't write its standard output.")
-}
-
 fn make_attempt(
   number: Count,
   options: Options,
@@ -67,31 +47,25 @@ fn make_attempt(
 
   plan = plan_for(number, options)
   var bench = Bench.new(options.seed, number, options.trouble), narrator = Narrator.new()
-  output.tell(story.heading(number, plan), options)
+  output.tell(story.heading(number, plan))
   ending = with Positioner, Valve, Amplifier = edit bench, Amplifier = edit stopwatch {
-    run_aloud(number, plan, options, edit narrator, edit output)
+    run_aloud(number, plan, edit narrator, edit output)
   }
 
   stopwatch.stop()
   account = ending.hold.map(story.account_of) else ""
-  output.tell(narrator.ending(ending.outcome) + account, options)
+  output.tell(narrator.ending(ending.outcome) + account)
   ending
 }
 
 // Runs the plan on the rig, and prints each pulse's row and news as it goes.
-fn run_aloud(
-  number: Count,
-  plan: Plan,
-  options: Options,
-  edit narrator: Narrator,
-  edit output: Output,
-) -> Ending {
+fn run_aloud(number: Count, plan: Plan, edit narrator: Narrator, edit output: Output) -> Ending {
   claim output.is_whole
     == (old output.is_whole and every Stderr.write(_) returned answer { answer is :done })
 
   driver.run(plan, (pulse, attempt) => {
-    if options.csv { Console.print(pulse_log.row(number, pulse)) }
-    if narrator.line_for(pulse, attempt) is some(line) { output.tell(line, options) }
+    output.log_pulse(number, pulse)
+    if narrator.line_for(pulse, attempt) is some(line) { output.tell(line) }
   })
 }
 
@@ -115,8 +89,7 @@ fn main() -> u8 {
   }
 
   options = cli.read<Options>("autopatch") catch e { return cli.report(e) }
-  if options.csv { Console.print(pulse_log.header) }
-  var patched = 0, all_usable = 0, stopwatch = Stopwatch.new(), output = Output {}
+  var patched = 0, all_usable = 0, stopwatch = Stopwatch.new(), output = Output.start(options.csv)
   for number in 1..=options.attempts {
     invariant driver.run.calls.size == number - 1
     invariant output.is_whole == every Stderr.write(_) returned answer { answer is :done }
@@ -127,7 +100,7 @@ fn main() -> u8 {
   }
 
   holds = if options.hold is none { "" } else { " Usable for the whole hold: {all_usable}." }
-  output.tell("Patched {patched} of {options.attempts}.{holds}", options)
+  output.tell("Patched {patched} of {options.attempts}.{holds}")
   if options.timing { output.print_error(stopwatch.summary()) }
   output.finish()
   if not output.is_whole { return 101 }
