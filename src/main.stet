@@ -11,7 +11,7 @@ import ./plans { plan_for }
 import ./rig { Positioner, Valve }
 import ./simulator/bench { Bench }
 import ./stopwatch { Stopwatch }
-import ./story { Narrator }
+import ./story { Narrator, Tally }
 
 // The driver's claims cover every move, every change of pressure and every pulse.
 claim never uses Positioner except [driver.run]
@@ -89,20 +89,17 @@ fn main() -> u8 {
   }
 
   options = cli.read<Options>("autopatch") catch e { return cli.report(e) }
-  var patched = 0, all_usable = 0, stopwatch = Stopwatch.new(), output = Output.start(options.csv)
+  var tally = Tally {}, stopwatch = Stopwatch.new(), output = Output.start(options.csv)
   for number in 1..=options.attempts {
     invariant driver.run.calls.size == number - 1
     invariant output.is_whole == every Stderr.write(_) returned answer { answer is :done }
 
-    ending = make_attempt(number, options, edit stopwatch, edit output)
-    if ending.outcome is :patched(_) { patched += 1 }
-    if ending.hold is some(held) and held.was_all_usable() { all_usable += 1 }
+    tally.add(make_attempt(number, options, edit stopwatch, edit output))
   }
 
-  holds = if options.hold is none { "" } else { " Usable for the whole hold: {all_usable}." }
-  output.tell("Patched {patched} of {options.attempts}.{holds}")
+  output.tell(story.closing(tally, has_holds: options.hold is not none))
   if options.timing { output.print_error(stopwatch.summary()) }
   output.finish()
   if not output.is_whole { return 101 }
-  if patched > 0 { 0 } else { 1 }
+  if tally.patched > 0 { 0 } else { 1 }
 }

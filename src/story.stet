@@ -1,6 +1,7 @@
-// Words an attempt for the person who's watching.
+// Words a run for the person who's watching.
 import ./amplifier { pulses_per_second }
 import ./attempt { Attempt, Outcome, Plan }
+import ./driver { Ending }
 import ./hold { Hold }
 import ./pulse { Pulse }
 import ./quality { Report }
@@ -40,12 +41,15 @@ pub fn Narrator.line_for(edit self, pulse: Pulse, attempt: Attempt) -> Text? {
 
 pub fn Narrator.ending(self, outcome: Outcome) -> Text {
   time = "{seconds(@pulses)} s"
-  set_aside = "{@pulses} taken, {@clipped} clipped, {@unreadable} unreadable"
-  match outcome {
-    :patched(report) => "  Patched in {time}. Quality: {report.grade()}\n{details(report)}{row("test pulses", set_aside)}"
-    :abandoned(reason) =>
-      "  Abandoned after {time}: {reason.message}.\n{row("test pulses", set_aside)}"
+  headline = match outcome {
+    :patched(report) => "Patched in {time}. Quality: {report.grade()}"
+    :abandoned(reason) => "Abandoned after {time}: {reason.message}."
   }
+
+  var lines = "  {headline}\n"
+  if outcome is :patched(report) { lines.add(details(report)) }
+  lines.add(row("test pulses", "{@pulses} taken, {@clipped} clipped, {@unreadable} unreadable"))
+  lines
 }
 
 // Returns the lines that follow a report, with a row for each longest stretch that has one word.
@@ -58,6 +62,23 @@ pub fn account_of(hold: Hold) -> Text {
   }
 
   lines
+}
+
+// Counts a run's attempts, the cells that they patched, and those that were usable for a whole
+// hold.
+pub data Tally { attempts: Int = 0, patched: Int = 0, all_usable: Int = 0 }
+
+pub fn Tally.add(edit self, ending: Ending) {
+  @attempts += 1
+  if ending.outcome is :patched(_) { @patched += 1 }
+  if ending.hold is some(held) and held.was_all_usable() { @all_usable += 1 }
+}
+
+// Returns a run's last line.
+pub fn closing(tally: Tally, has_holds: Bool) -> Text {
+  var line = "Patched {tally.patched} of {tally.attempts}."
+  if has_holds { line.add(" Usable for the whole hold: {tally.all_usable}.") }
+  line
 }
 
 fn summary_of(stretch: [Second]) -> Text {
