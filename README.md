@@ -233,5 +233,5 @@ The simulator's numbers are plausible, but none of this has been tried on a real
 src/driver.stet runs an attempt on the ports in src/rig.stet and src/amplifier.stet, which
 src/simulator/ provides. It turns each sweep into a reading (src/decay.stet, src/reading.stet), and
 src/attempt.stet decides what to do by the rules in src/stages.stet. src/hold.stet does the same for a
-hold, whose seconds src/second.stet judges. The claims are worded in the terms of src/history.stet,
+hold, whose seconds src/second.stet judges. The claims are worded in the terms of src/terms/,
 which has its own copy of the rules' numbers.

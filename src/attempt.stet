@@ -1,13 +1,16 @@
 // One attempt to patch a cell. It takes a reading at a time, and says what the rig should do next.
 import ./amplifier { Dials, pulses_per_second }
-import ./history { Observation, has_baseline, is_evidence, is_median, is_run, pulses_to_pass }
 import ./hold
 import ./pulse { Setup }
 import ./quality { Report }
 import ./reading { Estimate, Reading }
 import ./rig { Depth, Site, parked_depth }
 import ./stages { Landmarks, Reason, Stage, Verdict }
+import ./statistics { median }
 import ./suction { Sealing }
+import ./terms/basics { has_cell, is_median }
+import ./terms/history { Observation, has_baseline, is_evidence, is_run, pulses_to_pass }
+import ./terms/reporting
 import ./tuning
 import ./units { Kilohms, Micrometers, Millibars }
 
@@ -184,7 +187,7 @@ pub fn Attempt.observe(edit self, reading: Reading) {
   claim if reading is not :clean(_) { @depth == old @depth and @pressure() >= 0 }
 
   // Nor does it suck on a cell that it can see is open.
-  claim if reading is :clean(estimate) and history.has_cell(estimate) { @pressure() >= 0 }
+  claim if reading is :clean(estimate) and has_cell(estimate) { @pressure() >= 0 }
 
   // **No suction on a bare tip.** A contact that was once made isn't enough. To be sealed it has to
   // have lasted through the latest second, and to be opened its seal has to be tight still.
@@ -216,7 +219,7 @@ pub fn Attempt.observe(edit self, reading: Reading) {
   claim if @outcome is some(:patched(report)) {
     report.pipette == @landmarks.bath
       and report.cancelled == @dials.compensation
-      and quality.sums_up(report, history.estimates(@seen[@seen.size - 25..]))
+      and reporting.sums_up(report, history.estimates(@seen[@seen.size - 25..]))
   }
 
   // **A report's seal** is the one that its cell opened behind.
@@ -290,7 +293,7 @@ fn Attempt.pass_stage(edit self) {
   spec pulses = @seen[@seen.size - evidence.size..@seen.size]
   prove evidence == history.estimates(pulses)
   prove resistances == history.resistances(pulses)
-  resistance = quality.median(resistances)
+  resistance = median(resistances)
   prove if @stage is :descent { history.is_baseline(pulses, @plan.start_depth, resistance) }
   @waited = 0
   match @stage {
@@ -303,8 +306,8 @@ fn Attempt.pass_stage(edit self) {
     :seal => @landmarks.seal = resistance
     :cancel | :opening => {}
     :assessment => {
-      prove every estimate in evidence { history.has_cell(estimate) }
-      seal = quality.median(@seal_readings)
+      prove every estimate in evidence { has_cell(estimate) }
+      seal = median(@seal_readings)
       prove is_median(history.resistances(history.seal_pulses(@seen)), seal)
       @outcome = :patched(Report.new(@landmarks.bath, seal, @dials.compensation, evidence))
       return

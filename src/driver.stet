@@ -1,11 +1,11 @@
 // Runs an attempt, and any hold, on the rig. Nothing else moves the pipette or sets its pressure.
 import ./amplifier { Amplifier, Dials }
 import ./attempt { Attempt, Outcome, Plan }
-import ./history
 import ./hold { Hold }
 import ./pulse { Pulse, Setup }
 import ./reading
 import ./rig { Positioner, Valve, parked_depth }
+import ./terms/holding
 import ./units { Micrometers }
 
 // There's a hold if the plan has one and the cell was patched.
@@ -153,7 +153,7 @@ fn hold_cell(take start: Hold, depth: Micrometers, pulses_before: Int, watch: fn
     pressure == 0
       or (-340 <= pressure < 0
         and last reading.read(_, _) returned found
-        and history.shows_closed_cell(found))
+        and holding.shows_closed_cell(found))
   }
 
   claim before Amplifier.test_pulse(dials) {

@@ -1,12 +1,12 @@
 // The hold of a patched cell. Like an attempt, it takes a reading at a time, and says what the rig
 // should do next. It has no depth to ask for.
 import ./amplifier { Dials, pulses_per_second }
-import ./history
 import ./pulse { Setup }
 import ./reading { Reading }
 import ./second { Second, Word }
 import ./stages { has_lost_seal, shows_cell }
 import ./suction { Strength }
+import ./terms/holding
 import ./tuning
 import ./units { Kilohms, Micrometers, Millibars }
 
@@ -31,15 +31,15 @@ pub type Hold {
   claim @readings.size < 25 and @seen.size == 25 * @seconds.size + @readings.size
   claim @seen.size <= 25 * @length
   claim @readings == @seen[25 * @seconds.size..]
-  claim @looks_closed == (@seen.size > 0 and history.shows_closed_cell(@seen[@seen.size - 1]))
+  claim @looks_closed == (@seen.size > 0 and holding.shows_closed_cell(@seen[@seen.size - 1]))
 
   // **Each second is judged by its own 25 pulses,** and against the report.
   claim every at, judged in @seconds {
-    history.describes(judged, @seen[25 * at..25 * at + 25], @reported_access)
+    holding.describes(judged, @seen[25 * at..25 * at + 25], @reported_access)
   }
   claim every at, judged in @seconds {
     (judged.word is :usable)
-      == history.is_fit_to_use(@seen[25 * at..25 * at + 25], @reported_access)
+      == holding.is_fit_to_use(@seen[25 * at..25 * at + 25], @reported_access)
   }
 
 const closed_seconds_before_bursts = 2
@@ -50,7 +50,7 @@ pub fn Hold.new(length: Length, reported_access: Kilohms, dials: Dials) -> Hold 
 }
 
 pub fn Hold.is_over(self) -> Bool {
-  claim result == (@seconds.size == @length or history.is_spent(@seconds))
+  claim result == (@seconds.size == @length or holding.is_spent(@seconds))
   claim never panics
 
   @seconds.size >= @length or @in_a_row(word => word is not :usable) >= unusable_seconds_to_let_go
@@ -69,14 +69,14 @@ pub fn Hold.pressure(self) -> Millibars {
   // **No suction on a cell that's open, lost or unseen.**
   claim -340 <= result <= 0
   claim if result < 0 {
-    @seen.size > 0 and history.shows_closed_cell(@seen[@seen.size - 1])
+    @seen.size > 0 and holding.shows_closed_cell(@seen[@seen.size - 1])
   }
 
   // Otherwise, the bursts follow the 2nd, 4th, … 14th closed second in a row.
   claim every count in 0..=@seconds.size {
-    if history.has_been_closed_for(@seconds, count) {
+    if holding.has_been_closed_for(@seconds, count) {
       is_due = 2 <= count <= 14 and count % 2 == 0 and @seen.size % 25 < 10
-      is_on = is_due and history.shows_closed_cell(@seen[@seen.size - 1])
+      is_on = is_due and holding.shows_closed_cell(@seen[@seen.size - 1])
       result == if is_on { -100 - 20 * (count - 2) } else { 0 }
     }
   }

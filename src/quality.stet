@@ -1,7 +1,9 @@
-// Sums up a recording from the pulses that were taken once the cell was open.
+// A patched cell's report, and its grades. The cell's numbers come from pulses that were taken once
+// it was open. The pipette and the seal were measured before that, and are passed in.
 import ./amplifier { Range }
-import ./history { is_median }
 import ./reading { Estimate, Membrane }
+import ./statistics { median }
+import ./terms/reporting { sums_up }
 import ./units { Femtofarads, Kilohms, Picoamps, printed_megohms }
 
 pub data Report {
@@ -42,26 +44,6 @@ pub fn Report.new(
     noise_femtoamps: median(pulses.map(pulse => pulse.noise_femtoamps)),
     noise_range: if 2 * wide_pulses > pulses.size { :wide } else { :narrow },
   }
-}
-
-pub spec fn sums_up(report: Report, pulses: [Estimate]) -> Bool {
-  is_median(pulses.map(pulse => pulse.membrane?.access else 0), report.membrane.access)
-    and is_median(pulses.map(pulse => pulse.membrane?.input else 0), report.membrane.input)
-    and is_median(
-      pulses.map(pulse => pulse.membrane?.capacitance else 0),
-      report.membrane.capacitance,
-    )
-    and is_median(pulses.map(pulse => pulse.holding_current), report.holding_current)
-    and is_median(pulses.map(pulse => pulse.noise_femtoamps), report.noise_femtoamps)
-    and 2 * pulses.count(pulse => pulse.range == report.noise_range) >= pulses.size
-}
-
-pub fn median(values: [Int]) -> Int {
-  require values.size > 0
-
-  claim is_median(values, result)
-
-  values.sorted()[values.size / 2]
 }
 
 // A high access resistance lets the cell's voltage stray from the one that's asked for. It's

@@ -1,9 +1,9 @@
 // Says whether one second of a hold can be used, from that second's own pulses.
-import ./history
-import ./quality { median }
 import ./reading { Estimate, Reading }
 import ./stages { has_lost_seal, shows_cell }
+import ./statistics { median }
 import ./suction { Strength }
+import ./terms/holding
 import ./units { Kilohms }
 
 // A second gets the first of these that fits.
@@ -24,10 +24,10 @@ const max_odd_pulses = 5
 
 // `suction` is the strongest that these pulses had. It has no say in the word.
 pub fn judge(readings: [Reading], suction: Strength, reported_access: Kilohms) -> Second {
-  claim history.describes(result, readings, reported_access) and result.suction == suction
+  claim holding.describes(result, readings, reported_access) and result.suction == suction
 
   // **No bad second is called usable,** and a few odd pulses never discard a good one.
-  claim (result.word is :usable) == history.is_fit_to_use(readings, reported_access)
+  claim (result.word is :usable) == holding.is_fit_to_use(readings, reported_access)
 
   clean = readings.filter_map(reading => if reading is :clean(found) { found } else { none })
   if clean.size < min_clean_pulses { return Second { word: :unclear, suction } }
