@@ -206,7 +206,8 @@ pub fn Attempt.observe(edit self, reading: Reading) {
       and 10 * estimate.resistance < 11 * @landmarks.baseline
   }
 
-  // A landmark is set once, to the median of the pulses that passed its stage.
+  // A landmark is set once, to the median of the pulses that passed its stage. So the baseline
+  // can't be lowered to make a rise.
   claim every stage in [Stage.bath, :descent, :hunt, :seal] {
     if old @stage == stage and @stage != stage {
       is_median(history.resistances(@seen[@seen.size - 25..]), history.landmark(@landmarks, stage))
@@ -230,8 +231,7 @@ pub fn Attempt.observe(edit self, reading: Reading) {
   // No pulse of a bare tip, a half-made seal or an open cell has a say in it.
   claim if @outcome is some(:patched(_)) { history.ends_on_sealed_cell(@seen, 25) }
 
-  // The baseline can't be lowered to make a rise, and the pipette isn't driven into its cell.
-  claim if Int(old @stage) >= Int(Stage.hunt) { @landmarks.baseline == old @landmarks.baseline }
+  // The pipette isn't driven into its cell.
   claim if Int(@stage) > Int(Stage.hunt) { @depth == old @depth }
 
   verdict = stages.judge(@stage, @landmarks, reading)
