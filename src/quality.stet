@@ -19,6 +19,13 @@ pub data Report {
 // From the best to the worst.
 pub type Grade = good | fair | poor
 
+const max_good_access_megohms = 25.0
+const max_fair_access_megohms = 40.0
+
+// These limit the holding current, in either direction.
+const max_good_leak_picoamps = 100.0
+const max_fair_leak_picoamps = 300.0
+
 // Each number is a median, so one odd pulse can't move it. Every pulse has to show the cell.
 pub fn Report.new(
   pipette: Kilohms,
@@ -50,11 +57,13 @@ pub fn Report.new(
 // graded by its printed digits, since any other rounding would differ from them at some tie.
 pub fn Report.access_grade(self) -> Grade {
   megohms = printed_megohms(@membrane.access).to_float() else panic("it's printed as a number")
-  grade_of(megohms, 25.0, 40.0)
+  grade_of(megohms, max_good_access_megohms, max_fair_access_megohms)
 }
 
 // A large holding current means that the cell or its seal leaks.
-pub fn Report.leak_grade(self) -> Grade { grade_of(F64(@holding_current.abs()), 100.0, 300.0) }
+pub fn Report.leak_grade(self) -> Grade {
+  grade_of(F64(@holding_current.abs()), max_good_leak_picoamps, max_fair_leak_picoamps)
+}
 
 pub fn Report.grade(self) -> Grade { Grade.all[max(Int(@access_grade()), Int(@leak_grade()))] }
 

@@ -16,8 +16,22 @@ pub type Bench {
 
 const chance_of_trouble = 0.5
 
-// Any change to this list would change what every seed gives.
-const troubles_by_chance = Trouble.all[..=Int(Trouble.static_storm)]
+// A seed picks a trouble by its position here. So adding one, or changing their order, would change
+// what every seed gives.
+const troubles_by_chance: [Trouble; _] = [
+  :ideal,
+  :broken_tip,
+  :blocked_tip,
+  :clog,
+  :no_cell,
+  :debris,
+  :dirty_tip,
+  :tough_membrane,
+  :fragile_seal,
+  :leaky_cell,
+  :sparks,
+  :static_storm,
+]
 
 // The same seed and number always give the same preparation and the same noise. If no trouble is
 // named, it's left to chance.

@@ -7,7 +7,8 @@ import /src/amplifier { pulses_per_second }
 import /src/units { Micrometers, Millibars }
 import ./circuit { Cell, Circuit }
 
-// The one thing that's wrong with a preparation.
+// The one thing that's wrong with a preparation. --help lists them in this order. Chance only picks
+// those that bench.stet lists, so a new one here doesn't change what a seed gives.
 pub type Trouble =
   | ideal
   | broken_tip      // the tip was chipped when it was made
