@@ -13,7 +13,7 @@ fail() {
 grep -q '^  Held for 3600 s, with 2634 s usable\.$' story || fail "the longest hold: $(grep Held story)"
 [ "$(grep -c ',hold,' pulses.csv)" = 90000 ] || fail "the longest hold lacks some pulses"
 
-# As in run.sh, the mean has to be under a hundredth of the time between pulses.
+# As in speed.sh, the mean has to be under a hundredth of the time between pulses.
 mean=$(sed -n 's/^90773 pulses took \([0-9]*\)\.[0-9] µs each.*/\1/p' story)
 [ "$mean" -lt 195 ] || fail "too slow: $(tail -n 1 story)"
 
