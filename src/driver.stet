@@ -131,6 +131,7 @@ fn patch_cell(plan: Plan, watch: fn(Pulse, Attempt)) -> Finished {
     invariant attempt.seen.size + attempt.most_pulses_left() <= Attempt.new(plan).most_pulses_left()
     invariant attempt.seen.map(seen => seen.reading)
       == reading.read.calls.map(call => call.result else :unreadable)
+    invariant make_pulse.calls.size == Attempt.observe.calls.size
 
     if attempt.outcome is some(outcome) { return Finished { attempt, outcome, pulses: number } }
     number += 1

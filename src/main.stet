@@ -8,6 +8,7 @@ import ./driver { Ending }
 import ./options { Count, Options }
 import ./output { Output }
 import ./plans { plan_for }
+import ./pulse_log
 import ./rig { Positioner, Valve }
 import ./simulator/bench { Bench }
 import ./stopwatch { Stopwatch }
@@ -53,18 +54,19 @@ fn make_attempt(
   }
 
   stopwatch.stop()
-  account = ending.hold.map(story.account_of) else ""
+  account = if ending.hold is some(held) { story.account_of(held) } else { "" }
   output.tell(narrator.ending(ending.outcome) + account)
   ending
 }
 
-// Runs the plan on the rig, and prints each pulse's row and news as it goes.
+// Runs the plan on the rig, and prints each pulse's row and news as it goes. It's apart from
+// make_attempt so that its claim is proved without the simulator, which makes the proof too large.
 fn run_aloud(number: Count, plan: Plan, edit narrator: Narrator, edit output: Output) -> Ending {
   claim output.is_whole
     == (old output.is_whole and every Stderr.write(_) returned answer { answer is :done })
 
   driver.run(plan, (pulse, attempt) => {
-    output.log_pulse(number, pulse)
+    if output.has_csv { Console.print(pulse_log.row(number, pulse)) }
     if narrator.line_for(pulse, attempt) is some(line) { output.tell(line) }
   })
 }
@@ -89,7 +91,8 @@ fn main() -> u8 {
   }
 
   options = cli.read<Options>("autopatch") catch e { return cli.report(e) }
-  var tally = Tally {}, stopwatch = Stopwatch.new(), output = Output.start(options.csv)
+  var tally = Tally {}, stopwatch = Stopwatch.new(), output = Output.new(options.csv)
+  if output.has_csv { Console.print(pulse_log.header) }
   for number in 1..=options.attempts {
     invariant driver.run.calls.size == number - 1
     invariant output.is_whole == every Stderr.write(_) returned answer { answer is :done }

@@ -1,23 +1,14 @@
 // Standard output and standard error. A write that fails is remembered, and the run goes on.
 import system { Stdout }
 import unix { Stderr }
-import ./pulse { Pulse }
-import ./pulse_log
 
 pub type Output {
-  has_csv: Bool,  // The CSV takes standard output, and moves the story to standard error.
+  // A CSV takes standard output, and moves the story to standard error.
+  pub readonly has_csv: Bool,
   pub readonly is_whole: Bool = true,
 }
 
-// Prints the CSV's header, if there's to be one.
-pub fn Output.start(has_csv: Bool) -> Output {
-  if has_csv { Console.print(pulse_log.header) }
-  Output { has_csv }
-}
-
-pub fn Output.log_pulse(self, attempt_number: Int, pulse: Pulse) {
-  if @has_csv { Console.print(pulse_log.row(attempt_number, pulse)) }
-}
+pub fn Output.new(has_csv: Bool) -> Output { Output { has_csv } }
 
 // Prints a part of the story.
 pub fn Output.tell(edit self, text: Str) {
