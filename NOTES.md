@@ -29,7 +29,7 @@ None.
 - A rise to more than twice the baseline is taken as a clog. A smaller one is never checked by backing
   off or by a jet, since either may lose a real cell.
 - A pulse is unreadable if it doesn't have the shape of a pipette's or a cell's response, or has no
-  noise at all. Like a clipped one, it starts a stage's evidence again, and stops movement and suction.
+  noise at all.
 - 25 pulses in a row that show the same fault abandon the attempt. So does standing still for 60 s in
   the seal, 14 s in the opening, or 30 s in another stage.
 - The hunt steps on after 5 pulses at one depth, if the latest is clean and shows no rise.
@@ -39,32 +39,22 @@ None.
   the attempt is abandoned, the sealing starts again with 2 s of no suction.
 - The opening has seven bursts of 0.4 s, 2 s apart, from 100 to 340 mbar. They start after one pulse
   without suction. A burst stops at the first sign of a cell.
-- A cell that opens before the gigaseal has held for its 25 pulses is abandoned. One that opens by
-  itself afterwards is kept.
+- A cell that opens before the gigaseal has held for its 25 pulses is abandoned.
 - A gigaseal is lost when it falls below 500 MΩ with no cell's capacitance behind it.
 - A cell can be read only if its time constant is from about 0.1 to 10 ms. Others are unreadable, such
   as one of 9 pF behind 10 MΩ.
-- A report's grade is the worse of two. As they're printed, access is good up to 25.0 MΩ and fair up to
-  40.0, and the holding current is good up to 100 pA and fair up to 300. A poor cell still counts as
-  patched.
 - A report's seal counts pulses of any stage before the assessment, even during a burst, and they
-  needn't be in a row. Those of a lost seal count too. It's reported as it is, even below 1 GΩ, and
-  has no part in the grade.
-- A report's input resistance includes the seal's leak, as is usual. So it reads below the cell's own,
-  by a third in the worst case that has been seen.
+  needn't be in a row. Those of a lost seal count too. It's reported even if it's below 1 GΩ.
 - A resistance above 50 GΩ reads as 50 GΩ. Depths can be set from 0 to 20,000 µm, the positioner's
   travel.
-- Each attempt has a new pipette and new tissue. Sites are 50 µm apart on a grid of 20 by 20, which
-  starts again after 400 attempts.
+- Each attempt has a new pipette and new tissue. Sites are 50 µm apart on a grid of 20 by 20.
 - The story and the report leave out a hold's pulses, but `--timing` covers them.
 - A hold compares with its report's unrounded access, even once the cell has been reopened.
 - Any word but `closed`, even `unclear`, starts a hold's bursts again from the weakest. A pulse of a
   burst that rule 11 denies its suction isn't made up for, and the rest of the burst goes on.
 - A hold that was to end anyway with its 20th unusable second says "Held for". One that was cut short
   says "Let go after".
-- A hold is printed as its longest stretches of one word. Only a usable, leaky or drifted one gives an
-  access. Any that really had suction gives its strongest, even if it's usable.
-- Three troubles are `ideal` until their cell has been open for 20 s, and chance never picks them.
-  `resealing-cell` then closes, 20 s after each opening, and opens to the same suction. Its seal doesn't
-  grow meanwhile. The access of `drifting-cell` rises evenly by half over 16 s. `dying-cell` is gone,
-  and its seal torn.
+- A hold has a row for each longest stretch of one word. Only a usable, leaky or drifted one gives an
+  access. Any that really had suction says so, even if it's usable.
+- The three troubles of a hold are `ideal` until their cell has been open for 20 s. A `resealing-cell`
+  opens again to the same suction, and its seal doesn't grow while it's closed.
